@@ -1,0 +1,20 @@
+# Notes
+
+## Open questions about the spec
+- **How far away is "elsewhere"?** In a smooth grid, a window's best match is the same window moved
+  by one cell, which tells nobody anything. So within one grid a match doesn't overlap its window,
+  unless the caller asks for a smaller `min_shift`. It's never the window itself.
+- **What does "moved together" mean?** Here it's windows that are side by side, or one above the
+  other, and whose matches are at exactly the same offset.
+- **May a forbidden cell be looked at?** Yes. It's a known cell that mustn't be a source, so it's
+  still compared when its own window looks for a match, and a fill leaves it as it is.
+
+## Rules that must always hold
+1. While my grids stay the same, another pass never makes any window's match worse.
+2. A source window lies inside its grid, and never touches a hole or a forbidden cell.
+3. Every window gets a match, and within one grid that match is somewhere else.
+4. A fill never changes a cell that I knew.
+5. A fill leaves no hole, and each filled value is an exact copy of the cell that's recorded as its
+   origin, which is neither a hole nor forbidden.
+6. Whatever was lying in a hole has no effect on the answer.
+7. Each matched window is in exactly one region, with the neighbors that moved as it did.
