@@ -1,0 +1,40 @@
+// Positions and rectangles, counted in cells. x grows to the right, and y grows downward.
+
+// A cell's position, or the offset from one position to another.
+pub data Point { x: Int, y: Int }
+
+pub fn Point.plus(self, offset: Point) -> Point { Point { x: @x + offset.x, y: @y + offset.y } }
+
+pub fn Point.minus(self, other: Point) -> Point { Point { x: @x - other.x, y: @y - other.y } }
+
+// The cells in columns `left..right` of rows `top..bottom`. The right and bottom are left out.
+pub data Rect { left: Int, top: Int, right: Int, bottom: Int }
+
+pub fn Rect.sized(x: Int, y: Int, width: Size, height: Size) -> Rect {
+  Rect { left: x, top: y, right: x + width, bottom: y + height }
+}
+
+pub fn Rect.width(self) -> Int { max(@right - @left, 0) }
+
+pub fn Rect.height(self) -> Int { max(@bottom - @top, 0) }
+
+pub fn Rect.has(self, point: Point) -> Bool {
+  @left <= point.x < @right and @top <= point.y < @bottom
+}
+
+// The cells that are in both rectangles.
+internal fn Rect.overlap(self, other: Rect) -> Rect {
+  Rect {
+    left: max(@left, other.left),
+    top: max(@top, other.top),
+    right: min(@right, other.right),
+    bottom: min(@bottom, other.bottom),
+  }
+}
+
+// Visits each cell, a row at a time from the top left.
+internal fn Rect.each_point(self, visit: fn(Point)) {
+  for y in @top..@bottom {
+    for x in @left..@right { visit(Point { x, y }) }
+  }
+}

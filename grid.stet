@@ -1,0 +1,82 @@
+// A rectangle of the user's own cells, some of which may be holes or forbidden as sources.
+import ./geometry { Point, Rect }
+import ./plane { Plane }
+
+// A known cell may be copied. A forbidden one is known too, but no source window may touch it. A
+// hole has no value, and what's stored there is only a placeholder.
+pub type Mark = known | forbidden | hole
+
+pub type Side = Int where it >= 1
+
+pub type Grid<T: Owned> { internal values: Plane<T>, internal marks: Plane<Mark> }
+  where values.area == marks.area and values.area.left == 0 and values.area.top == 0
+
+pub data BadShape { width: Int, height: Int, cell_count: Size }
+
+BadShape is Shown {
+  fn text(self) -> Text {
+    "{@cell_count} cells don't make a grid of {@width} by {@height}"
+  }
+}
+
+// Makes a grid of known cells, which are given a row at a time. It needs at least one.
+pub fn Grid.new(width: Int, height: Int, take cells: List<T>) -> Grid<T> fails BadShape {
+  if width < 1 or height < 1 or width.checked_mul(height) != cells.size {
+    fail BadShape { width, height, cell_count: cells.size }
+  }
+
+  Grid.of_known(Plane.new(Rect.sized(0, 0, width, height), cells))
+}
+
+// Makes a grid of known cells, by asking for each one.
+pub fn Grid.filled_by(width: Side, height: Side, cell_at: fn(Point) -> T) -> Grid<T> {
+  Grid.of_known(Plane.filled_by(Rect.sized(0, 0, width, height), cell_at))
+}
+
+internal fn Grid.of_known(take values: Plane<T>) -> Grid<T> {
+  marks = Plane.filled(values.area, Mark.known)
+  Grid { values, marks }
+}
+
+pub fn Grid.area(self) -> Rect { @values.area }
+
+pub fn Grid.width(self) -> Int { @values.area.right }
+
+pub fn Grid.height(self) -> Int { @values.area.bottom }
+
+// All the cells, a row at a time, with their placeholders where there are holes.
+pub fn Grid.cells(self) -> [T] { @values.items }
+
+// Returns none for a hole, or for a point outside the grid.
+pub fn Grid.get(self, point: Point) -> read T? {
+  if @mark_at(point) is none | some(:hole) { none } else { @values.at(point) }
+}
+
+// Returns none for a point outside the grid.
+pub fn Grid.mark_at(self, point: Point) -> Mark? { try @marks.get(point) }
+
+// Makes holes of the cells in a rectangle, which may hang over the grid's edge.
+pub fn Grid.erase(edit self, rect: Rect) { @raise_marks(rect, :hole) }
+
+// Makes holes of the cells that pass a test, such as those that hold a "no data" value.
+pub fn Grid.erase_where(edit self, test: fn(Point, T) -> Bool) { @raise_marks_where(test, :hole) }
+
+// Keeps source windows off a rectangle, which may hang over the grid's edge. Holes stay holes.
+pub fn Grid.forbid(edit self, rect: Rect) { @raise_marks(rect, :forbidden) }
+
+// Keeps source windows off the cells that pass a test. Holes stay holes.
+pub fn Grid.forbid_where(edit self, test: fn(Point, T) -> Bool) {
+  @raise_marks_where(test, :forbidden)
+}
+
+fn Grid.raise_marks(edit self, rect: Rect, mark: Mark) {
+  rect.overlap(@area()).each_point(point => {
+    if @marks.at(point) != :hole { @marks.set(point, mark) }
+  })
+}
+
+fn Grid.raise_marks_where(edit self, test: fn(Point, T) -> Bool, mark: Mark) {
+  @area().each_point(point => {
+    if @marks.at(point) != :hole and test(point, @values.at(point)) { @marks.set(point, mark) }
+  })
+}
