@@ -38,3 +38,18 @@ internal fn Rect.each_point(self, visit: fn(Point)) {
     for x in @left..@right { visit(Point { x, y }) }
   }
 }
+
+// The window of `side` by `side` cells that has this top left corner.
+internal fn window_at(corner: Point, side: Int) -> Rect {
+  Rect { left: corner.x, top: corner.y, right: corner.x + side, bottom: corner.y + side }
+}
+
+// The top left corners of the windows that fit inside this rectangle.
+internal fn Rect.corners(self, side: Int) -> Rect {
+  Rect { ..self, right: @right - side + 1, bottom: @bottom - side + 1 }
+}
+
+// How many steps apart two points are, where a step may be diagonal.
+internal fn Point.steps_to(self, other: Point) -> Int {
+  max((@x - other.x).abs(), (@y - other.y).abs())
+}
