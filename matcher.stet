@@ -1,0 +1,46 @@
+// Says which matches are allowed between two grids, and what each one costs.
+import ./geometry { Point }
+import ./grid { Grid }
+import ./sources { Sources }
+
+// How unlike two cells or two windows are. It can be infinite, but not negative or NaN, since the
+// search stops adding up a window as soon as the sum is too high.
+pub type Distance = F64 where it >= 0.0
+
+// A match has to be at least `min_shift` steps from its window, so 0 allows any.
+pub data Matcher<T: Owned> {
+  target: read Grid<T>,
+  source: read Grid<T>,
+  sources: read Sources,
+  distance: fn(T, T) -> Distance,
+  min_shift: Size = 0,
+}
+
+pub fn Matcher.allows(self, corner: Point, source: Point) -> Bool {
+  @sources.has(source) and source.steps_to(corner) >= @min_shift
+}
+
+// The sum of the distances from a target window's cells, apart from its holes, to a source
+// window's.
+pub fn Matcher.cost(self, corner: Point, source: Point) -> Distance {
+  @cost_up_to(corner, source, F64.infinity())
+}
+
+// Returns the cost if it's at most `limit`, and otherwise some number above `limit`.
+pub fn Matcher.cost_up_to(self, corner: Point, source: Point, limit: Distance) -> Distance {
+  window = @sources.window
+  var total = 0.0
+  for down in 0..window {
+    start = Point { ..corner, y: corner.y + down }
+    marks = @target.marks.row(start, window)
+    ours = @target.values.row(start, window)
+    theirs = @source.values.row(Point { ..source, y: source.y + down }, window)
+    for across in 0..window {
+      if marks[across] != :hole { total += @distance(ours[across], theirs[across]) }
+    }
+
+    if total > limit { break }
+  }
+
+  total
+}
