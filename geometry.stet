@@ -53,3 +53,10 @@ internal fn Rect.corners(self, side: Int) -> Rect {
 internal fn Point.steps_to(self, other: Point) -> Int {
   max((@x - other.x).abs(), (@y - other.y).abs())
 }
+
+// The cells, a row at a time from the top left.
+pub fn Rect.points(self) -> List<Point> {
+  var points = List<Point>()
+  @each_point(point => points.push(point))
+  points
+}

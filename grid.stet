@@ -44,6 +44,8 @@ pub fn Grid.width(self) -> Int { @values.area.right }
 
 pub fn Grid.height(self) -> Int { @values.area.bottom }
 
+internal fn Grid.fits(self, window: Side) -> Bool { window <= @width() and window <= @height() }
+
 // All the cells, a row at a time, with their placeholders where there are holes.
 pub fn Grid.cells(self) -> [T] { @values.items }
 

@@ -11,9 +11,9 @@ pub type Distance = F64 where it >= 0.0
 pub data Matcher<T: Owned> {
   target: read Grid<T>,
   source: read Grid<T>,
-  sources: read Sources,
+  sources: Frozen<Sources>,
   distance: fn(T, T) -> Distance,
-  min_shift: Size = 0,
+  min_shift: Int = 0,
 }
 
 pub fn Matcher.allows(self, corner: Point, source: Point) -> Bool {

@@ -1,16 +1,53 @@
 // Finds a similar patch elsewhere for every small window of a grid, by PatchMatch (Barnes and
 // others, 2009), and uses those matches to fill holes with the grid's own values.
+//
+// A window is a square of `window` by `window` cells that lies inside its grid, and is named by its
+// top left corner. `distance` says how unlike a cell is to a source cell, and is never given a
+// hole's placeholder. `random` returns random bits, and the same bits give the same answer.
 
 pub module
 
+import ./field
 import ./geometry
-import ./grid
-
-pub type Side = grid.Side
+import ./grid as grids
+import ./matcher
+import ./problem
+import ./search
 
 pub type Point = geometry.Point
 pub type Rect = geometry.Rect
 
-pub type Grid<T: Owned> = grid.Grid<T>
-pub type Mark = grid.Mark
-pub type BadShape = grid.BadShape
+pub type Grid<T: Owned> = grids.Grid<T>
+pub type Mark = grids.Mark
+pub type Side = grids.Side
+pub type BadShape = grids.BadShape
+
+pub type Distance = matcher.Distance
+pub type Match = field.Match
+pub type Field = field.Field
+pub type Search<T: Owned> = search.Search<T>
+pub type Problem = problem.Problem
+
+// Matches every window of a grid to one elsewhere in that grid. A match is at least `min_shift`
+// cells to the side of its window, or above or below it. By default that's the window's size, so
+// the two never overlap.
+pub fn match_within<T: Owned>(
+  grid: Grid<T>,
+  take distance: fn(T, T) -> Distance,
+  random: fn() -> u64,
+  window: Side = 7,
+  min_shift: Side? = none,
+) -> Search<T> fails Problem {
+  Search.guess(grid, grid, distance, random, window, min_shift else window)
+}
+
+// Matches every window of `target` to one in `source`, which may have another size.
+pub fn match_between<T: Owned>(
+  target: Grid<T>,
+  source: Grid<T>,
+  take distance: fn(T, T) -> Distance,
+  random: fn() -> u64,
+  window: Side = 7,
+) -> Search<T> fails Problem {
+  Search.guess(target, source, distance, random, window, 0)
+}

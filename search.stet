@@ -1,0 +1,33 @@
+// A search for every window's match, on grids that stay as they are.
+import ./field { Field }
+import ./grid { Grid, Side }
+import ./matcher { Distance, Matcher }
+import ./problem { Problem }
+import ./sources { Sources }
+
+// It borrows its grids and keeps its distance, so nothing can change what a recorded cost means.
+pub type Search<T: Owned> { matcher: Matcher<T>, pub readonly field: Field }
+
+// Guesses a source for every window of the target.
+internal fn Search.guess(
+  target: Grid<T>,
+  source: Grid<T>,
+  take distance: fn(T, T) -> Distance,
+  random: fn() -> u64,
+  window: Side,
+  min_shift: Int,
+) -> Search<T> fails Problem {
+  if not target.fits(window) { fail :window_too_large }
+  sources = Sources.of(source.marks, window) else fail :no_source
+  matcher = Matcher { target, source, sources: Frozen.of(sources), distance, min_shift }
+  area = target.area().corners(window)
+  var field = Field.unmatched(area, window)
+  for corner in area.points() {
+    guess = matcher.sources.pick_away_from(corner, min_shift, random)
+      else fail :no_source_elsewhere(corner)
+
+    field.assign(corner, guess, matcher)
+  }
+
+  Search { matcher, field }
+}

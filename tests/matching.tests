@@ -1,0 +1,71 @@
+import patchmatch { Field, Grid, Point, Problem, match_between, match_within }
+import random
+import ./model { Length, Sketch, Window, cost_of, drawn, gap, is_apart, is_clear, windows_of }
+
+fn expected_problem(target: Grid<Int>, source: Grid<Int>, window: Size, shift: Int) -> Problem? {
+  windows = windows_of(target, window)
+  sources = windows_of(source, window).filter(corner => is_clear(source, corner, window))
+  if windows.is_empty() { return :window_too_large }
+  if sources.is_empty() { return :no_source }
+  lonely = try windows.first_where(corner => not sources.any(from => is_apart(corner, from, shift)))
+  :no_source_elsewhere(lonely)
+}
+
+fn expect_sound(field: Field, target: Grid<Int>, source: Grid<Int>, shift: Int) {
+  windows = windows_of(target, field.window)
+  expect field.area().points() == windows
+  for corner in windows {
+    found = field.get(corner) else panic("a window has no match")
+    expect is_clear(source, found.source, field.window) and is_apart(corner, found.source, shift)
+    expect found.cost == cost_of(target, corner, source, found.source, field.window)
+  }
+}
+
+test "within a grid, each window is matched to a clear one elsewhere, if that can be done" (
+  sketch: Sketch,
+  window: Window,
+  min_shift: Length?,
+  seed: u8,
+) {
+  grid = drawn(sketch)
+  shift = Int(min_shift else window)
+  var rng = random.new(seed)
+  search = match_within(grid, gap, () => rng.next(), window, min_shift: min_shift) catch problem {
+    expect problem == expected_problem(grid, grid, window, shift)
+    return
+  }
+
+  expect_sound(search.field, grid, grid, shift)
+}
+
+test "between grids, each window is matched to a clear one, if there is any" (
+  sketches: (Sketch, Sketch),
+  window: Window,
+  seed: u8,
+) {
+  (target, source) = (drawn(sketches.0), drawn(sketches.1))
+  var rng = random.new(seed)
+  search = match_between(target, source, gap, () => rng.next(), window) catch problem {
+    expect problem == expected_problem(target, source, window, 0)
+    return
+  }
+
+  expect_sound(search.field, target, source, 0)
+}
+
+test "a generator that's stuck on one number still gives sound matches" {
+  grid = Grid.filled_by(9, 8, point => point.x * point.y)
+  stuck = each(u64(0), u64(7), u64.max_value())
+  expect_sound(match_within(grid, gap, () => stuck, window: 3).field, grid, grid, 3)
+}
+
+test "a refusal says what's wrong" {
+  grid = Grid.filled_by(4, 4, point => point.x)
+  expect match_within(grid, gap, () => 0, window: Int.max_value()) fails :window_too_large
+  _ = match_within(grid, gap, () => 0, window: 2) catch problem {
+    expect "{problem}" == "no source is min_shift or more from the window at (1, 1)"
+    return
+  }
+
+  expect false
+}

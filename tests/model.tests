@@ -1,0 +1,66 @@
+// Small generated grids, and the spec's words as slow code that only reads a grid's cells and
+// marks.
+import patchmatch { Distance, Grid, Point, Rect }
+
+pub type Length = Int where 1 <= it <= 9
+pub type Window = Int where 1 <= it <= 4
+pub data Blot { x: Length, y: Length, width: Window, height: Window }
+pub type Blots = List<Blot> where it.size <= 3
+
+// There are few values, so that matches often tie.
+pub data Sketch { width: Length, height: Length, values: [u8; 11], holes: Blots, forbidden: Blots }
+
+pub const placeholder = -1
+
+// It isn't symmetric, so that a test notices if the two cells are swapped.
+pub fn gap(cell: Int, source: Int) -> Distance {
+  if cell == placeholder or source == placeholder { panic("a hole's placeholder was compared") }
+  F64(if cell > source { cell - source } else { 2 * (source - cell) })
+}
+
+fn Blot.rect(self) -> Rect { Rect.sized(@x - 2, @y - 2, @width, @height) }
+
+pub fn drawn(sketch: Sketch) -> Grid<Int> {
+  var grid = Grid.filled_by(sketch.width, sketch.height, point => {
+    if sketch.holes.any(hole => hole.rect().has(point)) { return placeholder }
+    Int(sketch.values[(point.x * point.x + 3 * point.y) % 11] % 4)
+  })
+
+  grid.erase_where((_, value) => value == placeholder)
+  for blot in sketch.forbidden { grid.forbid(blot.rect()) }
+  grid
+}
+
+pub fn cells_of(corner: Point, window: Size) -> List<Point> {
+  Rect.sized(corner.x, corner.y, window, window).points()
+}
+
+pub fn windows_of(grid: Grid<Int>, window: Size) -> List<Point> {
+  grid.area().points().filter(corner => {
+    corner.x + window <= grid.width() and corner.y + window <= grid.height()
+  })
+}
+
+pub fn is_clear(grid: Grid<Int>, corner: Point, window: Size) -> Bool {
+  cells_of(corner, window).all(cell => grid.mark_at(cell) == :known)
+}
+
+pub fn is_apart(a: Point, b: Point, shift: Int) -> Bool {
+  (a.x - b.x).abs() >= shift or (a.y - b.y).abs() >= shift
+}
+
+pub fn cost_of(
+  target: Grid<Int>,
+  corner: Point,
+  source: Grid<Int>,
+  from: Point,
+  window: Size,
+) -> F64 {
+  var total = 0.0
+  for step in cells_of(Point { x: 0, y: 0 }, window) {
+    theirs = source.get(from.plus(step)) else panic("the source has no such cell")
+    if target.get(corner.plus(step)) is some(ours) { total += gap(ours, theirs) }
+  }
+
+  total
+}
