@@ -1,8 +1,9 @@
 // The field of matches, and the PatchMatch steps that make it better.
-import ./geometry { Point, Rect }
+import ./geometry { Point, Rect, around }
 import ./grid { Side }
 import ./matcher { Distance, Matcher }
 import ./plane { Plane }
+import ./sources { below }
 
 // `source` is the top left corner of the source window. `cost` is the sum of the distances from the
 // window's cells, apart from its holes, to the source's.
@@ -26,4 +27,84 @@ pub fn Field.get(self, corner: Point) -> Match? {
 // Matches a window to a source and records the cost, whatever match it had before.
 internal fn Field.assign<T: Owned>(edit self, corner: Point, source: Point, matcher: Matcher<T>) {
   @matches.set(corner, Match { source, cost: matcher.cost(corner, source) })
+}
+
+// The order in which a pass visits its windows. A good match can cross the whole grid in one pass,
+// but only in that direction, so passes take turns.
+internal type Direction = forward | backward
+
+internal fn Direction.of_pass(index: Int) -> Direction {
+  if index % 2 == 0 { :forward } else { :backward }
+}
+
+// Makes one pass over some matched windows, which are listed a row at a time.
+internal fn Field.pass<T: Owned>(
+  edit self,
+  corners: [Point],
+  direction: Direction,
+  matcher: Matcher<T>,
+  random: fn() -> u64,
+) {
+  for i in 0..corners.size {
+    corner = corners[if direction == :forward { i } else { corners.size - 1 - i }]
+    current = @get(corner) else panic("a pass was given a window that has no match")
+    spread = @best_of_neighbors(corner, current, direction, matcher)
+    @matches.set(corner, best_of_random(corner, spread, matcher, random))
+  }
+}
+
+// Tries the offsets of the four neighbors' matches. The two that this pass has already visited win
+// a tie, so that flat or repeating ground moves as one region, and not as specks.
+fn Field.best_of_neighbors<T: Owned>(
+  self,
+  corner: Point,
+  current: Match,
+  direction: Direction,
+  matcher: Matcher<T>,
+) -> Match {
+  ahead = if direction == :forward { 1 } else { -1 }
+  var best = current
+  for (x, y) in [(ahead, 0), (0, ahead), (-ahead, 0), (0, -ahead)] {
+    step = Point { x, y }
+    neighbor = @get(corner.plus(step)) else continue
+    best = better(corner, best, neighbor.source.minus(step), matcher, wins_tie: x + y != ahead)
+  }
+
+  best
+}
+
+// Tries one source from anywhere, and then sources around the best so far, at half the distance
+// each time.
+fn best_of_random<T: Owned>(
+  corner: Point,
+  current: Match,
+  matcher: Matcher<T>,
+  random: fn() -> u64,
+) -> Match {
+  if current.cost == 0.0 { return current }
+  area = matcher.sources.area()
+  var best = better(corner, current, matcher.sources.pick(random), matcher)
+  var radius = max(area.width(), area.height()) / 2
+  while radius >= 1 {
+    near = around(best.source, radius).overlap(area)
+    x = near.left + below(near.width(), random)
+    y = near.top + below(near.height(), random)
+    best = better(corner, best, Point { x, y }, matcher)
+    radius /= 2
+  }
+
+  best
+}
+
+// Returns the match to `source` if that's allowed and better than `best`, and otherwise `best`.
+fn better<T: Owned>(
+  corner: Point,
+  best: Match,
+  source: Point,
+  matcher: Matcher<T>,
+  wins_tie: Bool = false,
+) -> Match {
+  if source == best.source or not matcher.allows(corner, source) { return best }
+  cost = matcher.cost_up_to(corner, source, best.cost)
+  if cost < best.cost or (wins_tie and cost == best.cost) { Match { source, cost } } else { best }
 }

@@ -60,3 +60,8 @@ pub fn Rect.points(self) -> List<Point> {
   @each_point(point => points.push(point))
   points
 }
+
+// The cells that are at most `steps` from a point.
+internal fn around(center: Point, steps: Int) -> Rect {
+  window_at(Point { x: center.x - steps, y: center.y - steps }, 2 * steps + 1)
+}

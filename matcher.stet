@@ -30,16 +30,18 @@ pub fn Matcher.cost(self, corner: Point, source: Point) -> Distance {
 pub fn Matcher.cost_up_to(self, corner: Point, source: Point, limit: Distance) -> Distance {
   window = @sources.window
   var total = 0.0
-  for down in 0..window {
-    start = Point { ..corner, y: corner.y + down }
-    marks = @target.marks.row(start, window)
-    ours = @target.values.row(start, window)
-    theirs = @source.values.row(Point { ..source, y: source.y + down }, window)
+  var at = corner.y * @target.width() + corner.x, from = source.y * @source.width() + source.x
+  for _ in 0..window {
+    marks = @target.marks.items[at..at + window]
+    ours = @target.values.items[at..at + window]
+    theirs = @source.values.items[from..from + window]
     for across in 0..window {
       if marks[across] != :hole { total += @distance(ours[across], theirs[across]) }
     }
 
     if total > limit { break }
+    at += @target.width()
+    from += @source.width()
   }
 
   total

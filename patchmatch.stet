@@ -36,9 +36,12 @@ pub fn match_within<T: Owned>(
   take distance: fn(T, T) -> Distance,
   random: fn() -> u64,
   window: Side = 7,
+  passes: Size = 6,
   min_shift: Side? = none,
 ) -> Search<T> fails Problem {
-  Search.guess(grid, grid, distance, random, window, min_shift else window)
+  var found = Search.guess(grid, grid, distance, random, window, min_shift else window)
+  found.improve(random, passes)
+  found
 }
 
 // Matches every window of `target` to one in `source`, which may have another size.
@@ -48,6 +51,9 @@ pub fn match_between<T: Owned>(
   take distance: fn(T, T) -> Distance,
   random: fn() -> u64,
   window: Side = 7,
+  passes: Size = 6,
 ) -> Search<T> fails Problem {
-  Search.guess(target, source, distance, random, window, 0)
+  var found = Search.guess(target, source, distance, random, window, 0)
+  found.improve(random, passes)
+  found
 }

@@ -37,11 +37,3 @@ pub fn Plane.set(edit self, point: Point, take item: T) {
 
   @items[index_in(@area, point)] = item
 }
-
-// The `count` items that start at a point and go to the right.
-pub fn Plane.row(self, start: Point, count: Size) -> [T] {
-  require @area.has(start) and start.x + count <= @area.right
-
-  first = index_in(@area, start)
-  @items[first..first + count]
-}

@@ -1,12 +1,18 @@
 // A search for every window's match, on grids that stay as they are.
-import ./field { Field }
+import ./field { Direction, Field }
+import ./geometry { Point }
 import ./grid { Grid, Side }
 import ./matcher { Distance, Matcher }
 import ./problem { Problem }
 import ./sources { Sources }
 
 // It borrows its grids and keeps its distance, so nothing can change what a recorded cost means.
-pub type Search<T: Owned> { matcher: Matcher<T>, pub readonly field: Field }
+pub type Search<T: Owned> {
+  matcher: Matcher<T>,
+  corners: List<Point>,
+  pub readonly field: Field,
+  pub readonly passes_made: Size = 0,
+}
 
 // Guesses a source for every window of the target.
 internal fn Search.guess(
@@ -22,12 +28,21 @@ internal fn Search.guess(
   matcher = Matcher { target, source, sources: Frozen.of(sources), distance, min_shift }
   area = target.area().corners(window)
   var field = Field.unmatched(area, window)
-  for corner in area.points() {
+  corners = area.points()
+  for corner in corners {
     guess = matcher.sources.pick_away_from(corner, min_shift, random)
       else fail :no_source_elsewhere(corner)
 
     field.assign(corner, guess, matcher)
   }
 
-  Search { matcher, field }
+  Search { matcher, corners, field }
+}
+
+// Makes more passes. In each, every window tries its neighbors' offsets and then some random ones.
+pub fn Search.improve(edit self, random: fn() -> u64, passes: Size = 1) {
+  for _ in 0..passes {
+    @field.pass(@corners, Direction.of_pass(@passes_made), @matcher, random)
+    @passes_made += 1
+  }
 }

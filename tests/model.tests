@@ -1,6 +1,7 @@
 // Small generated grids, and the spec's words as slow code that only reads a grid's cells and
 // marks.
 import patchmatch { Distance, Grid, Point, Rect }
+import random
 
 pub type Length = Int where 1 <= it <= 9
 pub type Window = Int where 1 <= it <= 4
@@ -63,4 +64,10 @@ pub fn cost_of(
   }
 
   total
+}
+
+// Cells from 0 to 255 with no pattern, so that a window only matches a copy of itself.
+pub fn static_at(point: Point) -> Int {
+  var rng = random.stream(point.x, point.y)
+  rng.below(256)
 }

@@ -1,0 +1,83 @@
+import patchmatch { Distance, Field, Grid, Point, Rect, match_between, match_within }
+import random
+import ./model { Sketch, Window, cost_of, drawn, gap, static_at, windows_of }
+
+fn total_cost(field: Field) -> F64 {
+  var total = 0.0
+  for corner in field.area().points() { total += field.get(corner)?.cost else panic("no match") }
+  total
+}
+
+test "no window's match gets worse in a pass" (sketch: Sketch, window: Window, seed: u8) {
+  grid = drawn(sketch)
+  var rng = random.new(seed)
+  var search = match_within(grid, gap, () => rng.next(), window, passes: 0, min_shift: 1) catch _ {
+    return
+  }
+
+  for _ in 0..3 {
+    before = search.field
+    search.improve(() => rng.next())
+    for corner in windows_of(grid, window) {
+      (was, now) = (try before.get(corner), try search.field.get(corner))
+      expect cost_of(grid, corner, grid, now.source, window)
+        <= cost_of(grid, corner, grid, was.source, window)
+    }
+  }
+}
+
+test "passes give the same field one at a time as all at once" {
+  grid = Grid.filled_by(16, 12, static_at)
+  var first = random.new(1), second = random.new(1)
+  var stepped = match_within(grid, gap, () => first.next(), window: 3, passes: 1)
+  for _ in 0..2 { stepped.improve(() => first.next()) }
+  whole = match_within(grid, gap, () => second.next(), window: 3, passes: 3)
+  expect stepped.passes_made == 3
+  expect grid.area().points().all(corner => stepped.field.get(corner) == whole.field.get(corner))
+}
+
+// Static gives no hint of where the copy is, so only the spreading of one lucky guess can do this.
+test "a good guess spreads to every window of a copied piece" {
+  offset = Point { x: 9, y: 4 }
+  source = Grid.filled_by(32, 28, static_at)
+  target = Grid.filled_by(20, 20, point => static_at(point.plus(offset)))
+  var rng = random.new(each(0..5))
+  field = match_between(target, source, gap, () => rng.next(), window: 4).field
+  expect field.area().points().all(corner => field.get(corner)?.source == corner.plus(offset))
+}
+
+fn apart(a: Point, b: Point) -> Distance { F64((a.x - b.x).abs() + (a.y - b.y).abs()) }
+
+// One window has no neighbors, and 100 passes of blind tries would seldom hit one source in 14,400.
+test "random tries at shrinking distances close in on the best source" {
+  source = Grid.filled_by(120, 120, point => point)
+  target = Grid.new(1, 1, [Point { x: 101, y: 17 }])
+  var rng = random.new(each(0..5))
+  expect total_cost(match_between(target, source, apart, () => rng.next(), 1, 100).field) == 0.0
+}
+
+test "passes come close to trying every source" {
+  target = Grid.filled_by(14, 14, point => point.x * point.y / 4 + static_at(point) / 64)
+  var source = Grid.filled_by(16, 16, point => 3 * point.x + point.y + static_at(point) / 64)
+  source.forbid(Rect.sized(7, 7, 1, 1))
+  sources = windows_of(source, 3).filter(corner => not Rect.sized(5, 5, 3, 3).has(corner))
+  var least = 0.0, rng = random.new(1)
+  for corner in windows_of(target, 3) {
+    least += try sources.map(from => cost_of(target, corner, source, from, 3)).min()
+  }
+
+  var search = match_between(target, source, gap, () => rng.next(), window: 3)
+  expect least <= total_cost(search.field) <= 1.15 * least
+  search.improve(() => rng.next(), passes: 40)
+  expect least <= total_cost(search.field) <= 1.02 * least
+}
+
+fn same_or_never(a: Int, b: Int) -> Distance {
+  if a == b { 0.0 } else { F64.infinity() }
+}
+
+test "an infinite distance is worse than any other" {
+  grid = Grid.filled_by(12, 12, point => point.x % 3)
+  var rng = random.new(1)
+  expect total_cost(match_within(grid, same_or_never, () => rng.next(), window: 2).field) == 0.0
+}
