@@ -3,6 +3,7 @@ import ./geometry { Point, Rect, around }
 import ./grid { Side }
 import ./matcher { Distance, Matcher }
 import ./plane { Plane }
+import ./regions { Region, regions_of }
 import ./sources { below }
 
 // `source` is the top left corner of the source window. `cost` is the sum of the distances from the
@@ -23,6 +24,12 @@ pub fn Field.area(self) -> Rect { @matches.area }
 pub fn Field.get(self, corner: Point) -> Match? {
   if @area().has(corner) { @matches.at(corner) } else { none }
 }
+
+// How far a window's source is from it.
+pub fn Field.offset(self, corner: Point) -> Point? { (try @get(corner)).source.minus(corner) }
+
+// The regions that moved together, largest first. Each matched window is in exactly one.
+pub fn Field.regions(self) -> List<Region> { regions_of(self) }
 
 // Matches a window to a source and records the cost, whatever match it had before.
 internal fn Field.assign<T: Owned>(edit self, corner: Point, source: Point, matcher: Matcher<T>) {

@@ -32,6 +32,16 @@ internal fn Rect.overlap(self, other: Rect) -> Rect {
   }
 }
 
+// The smallest rectangle that covers both. Neither may be empty.
+internal fn Rect.spanning(self, other: Rect) -> Rect {
+  Rect {
+    left: min(@left, other.left),
+    top: min(@top, other.top),
+    right: max(@right, other.right),
+    bottom: max(@bottom, other.bottom),
+  }
+}
+
 // Visits each cell, a row at a time from the top left.
 internal fn Rect.each_point(self, visit: fn(Point)) {
   for y in @top..@bottom {

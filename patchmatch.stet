@@ -12,6 +12,7 @@ import ./geometry
 import ./grid as grids
 import ./matcher
 import ./problem
+import ./regions
 import ./search
 
 pub type Point = geometry.Point
@@ -25,6 +26,7 @@ pub type BadShape = grids.BadShape
 pub type Distance = matcher.Distance
 pub type Match = field.Match
 pub type Field = field.Field
+pub type Region = regions.Region
 pub type Search<T: Owned> = search.Search<T>
 pub type Problem = problem.Problem
 

@@ -1,0 +1,57 @@
+import patchmatch { Grid, Point, Rect, match_between, match_within }
+import random
+import ./model { Sketch, Window, cells_of, drawn, gap, static_at }
+
+fn is_beside(a: Point, b: Point) -> Bool { (a.x - b.x).abs() + (a.y - b.y).abs() == 1 }
+
+test "regions are the joined groups of windows with one offset" (
+  sketch: Sketch,
+  window: Window,
+  seed: u8,
+) {
+  grid = drawn(sketch)
+  var rng = random.new(seed)
+  field = match_within(grid, gap, () => rng.next(), window, passes: 2, min_shift: 1).field catch _ {
+    return
+  }
+
+  regions = field.regions()
+  corners = field.area().points()
+  expect regions.flat_map(region => region.windows).sorted_by(at => (at.y, at.x)) == corners
+  expect regions
+    .map(region => (-region.windows.size, region.windows[0].y, region.windows[0].x))
+    .is_sorted()
+
+  for region in regions {
+    expect region.windows.min_by(at => (at.y, at.x)) == region.windows[0]
+    for i, corner in region.windows {
+      expect field.get(corner)?.source == corner.plus(region.offset)
+      expect i == 0 or region.windows[..i].any(earlier => is_beside(earlier, corner))
+      alike = corners.filter(at => is_beside(at, corner) and field.offset(at) == region.offset)
+      expect alike.all(at => region.windows.has(at))
+    }
+
+    cells = region.windows.flat_map(corner => cells_of(corner, window))
+    (xs, ys) = (cells.map(cell => cell.x), cells.map(cell => cell.y))
+    expect xs.min() == region.bounds.left and xs.max() == region.bounds.right - 1
+    expect ys.min() == region.bounds.top and ys.max() == region.bounds.bottom - 1
+  }
+}
+
+test "a cloned piece and its original are the two largest regions" {
+  (original, clone) = (Rect.sized(2, 3, 12, 11), Rect.sized(17, 8, 12, 11))
+  offset = Point { x: 15, y: 5 }
+  grid = Grid.filled_by(30, 20, at => static_at(if clone.has(at) { at.minus(offset) } else { at }))
+  var rng = random.new(1)
+  regions = match_within(grid, gap, () => rng.next(), window: 3, passes: 8).field.regions()
+  there = try regions[..2].first_where(region => region.offset == offset)
+  back = try regions[..2].first_where(region => region.offset == Point { x: -15, y: -5 })
+  expect cells_of(Point { x: 2, y: 3 }, 9).all(corner => there.windows.has(corner))
+  expect cells_of(Point { x: 17, y: 8 }, 9).all(corner => back.windows.has(corner))
+}
+
+test "flat ground, where every match ties, moves in a few large regions" {
+  (target, source) = (Grid.filled_by(12, 12, _ => 1), Grid.filled_by(60, 60, _ => 1))
+  var rng = random.new(each(0..5))
+  expect match_between(target, source, gap, () => rng.next(), window: 3).field.regions().size <= 4
+}
