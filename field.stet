@@ -1,5 +1,5 @@
 // The field of matches, and the PatchMatch steps that make it better.
-import ./geometry { Point, Rect, around }
+import ./geometry { Point, Rect, window_at }
 import ./grid { Side }
 import ./matcher { Distance, Matcher }
 import ./plane { Plane }
@@ -93,7 +93,7 @@ fn best_of_random<T: Owned>(
   var best = better(corner, current, matcher.sources.pick(random), matcher)
   var radius = max(area.width(), area.height()) / 2
   while radius >= 1 {
-    near = around(best.source, radius).overlap(area)
+    near = window_at(best.source, 1).grown(radius).overlap(area)
     x = near.left + below(near.width(), random)
     y = near.top + below(near.height(), random)
     best = better(corner, best, Point { x, y }, matcher)

@@ -42,6 +42,16 @@ internal fn Rect.spanning(self, other: Rect) -> Rect {
   }
 }
 
+// The rectangle with a margin added on every side.
+internal fn Rect.grown(self, margin: Int) -> Rect {
+  Rect {
+    left: @left - margin,
+    top: @top - margin,
+    right: @right + margin,
+    bottom: @bottom + margin,
+  }
+}
+
 // Visits each cell, a row at a time from the top left.
 internal fn Rect.each_point(self, visit: fn(Point)) {
   for y in @top..@bottom {
@@ -69,9 +79,4 @@ pub fn Rect.points(self) -> List<Point> {
   var points = List<Point>()
   @each_point(point => points.push(point))
   points
-}
-
-// The cells that are at most `steps` from a point.
-internal fn around(center: Point, steps: Int) -> Rect {
-  window_at(Point { x: center.x - steps, y: center.y - steps }, 2 * steps + 1)
 }

@@ -1,0 +1,63 @@
+// Where a grid's holes are, and the order in which to close them.
+import ./geometry { Point, Rect, window_at }
+import ./grid { Mark, Side }
+import ./plane { Plane }
+import ./sources { windows_where_all }
+
+pub data Holes {
+  // A rectangle that has every window that touches a hole.
+  area: Rect,
+  // The holes, and the corners of the windows that touch one, each a row at a time.
+  cells: List<Point>,
+  windows: List<Point>,
+  // The same windows, from the rim inward. A layer's windows all reach equally deep into a hole.
+  layers: List<List<Point>>,
+}
+
+// Returns none if there are no holes. The window has to fit in the grid.
+pub fn Holes.of(marks: Plane<Mark>, window: Side) -> Holes? {
+  var cells = List<Point>()
+  marks.area.each_point(cell => if marks.at(cell) == :hole { cells.push(cell) })
+  var bounds = window_at(try cells.first(), 1)
+  for cell in cells { bounds = bounds.spanning(window_at(cell, 1)) }
+
+  // The margin is one cell more than the windows need, so that a window of 1 has a rim too.
+  area = bounds.grown(window).overlap(marks.area)
+  is_whole = windows_where_all(marks, area, window, mark => mark != :hole)
+  var windows = List<Point>()
+  is_whole.area.each_point(corner => if not is_whole.at(corner) { windows.push(corner) })
+  Holes { area, cells, windows, layers: layers_of(windows, window, depths_of(marks, area, cells)) }
+}
+
+fn layers_of(windows: [Point], window: Side, depths: Plane<Int>) -> List<List<Point>> {
+  var layers = List<List<Point>>()
+  for corner in windows {
+    var deepest = 1
+    window_at(corner, window).each_point(cell => deepest = max(deepest, depths.at(cell)))
+    if layers.size < deepest { layers.grow_to(deepest, []) }
+    layers[deepest - 1].push(corner)
+  }
+
+  layers
+}
+
+// How many steps each cell is from one that isn't a hole, where a step may be diagonal. One sweep
+// down and one up are enough for that. If there are only holes, it's counted from the first.
+fn depths_of(marks: Plane<Mark>, area: Rect, holes: [Point]) -> Plane<Int> {
+  unreached = area.width() + area.height()
+  var depths = Plane.filled_by(area, cell => if marks.at(cell) == :hole { unreached } else { 0 })
+  if holes.size == depths.items.size { depths.set(holes[0], 1) }
+  for cell in holes { relax(edit depths, cell) }
+  for cell in reverse holes { relax(edit depths, cell) }
+  depths
+}
+
+fn relax(edit depths: Plane<Int>, cell: Point) {
+  var depth = depths.at(cell)
+  window_at(cell, 1)
+    .grown(1)
+    .overlap(depths.area)
+    .each_point(near => { depth = min(depth, depths.at(near) + 1) })
+
+  depths.set(cell, depth)
+}
