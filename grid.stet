@@ -57,6 +57,14 @@ pub fn Grid.get(self, point: Point) -> read T? {
 // Returns none for a point outside the grid.
 pub fn Grid.mark_at(self, point: Point) -> Mark? { try @marks.get(point) }
 
+pub fn Grid.has_holes(self) -> Bool { @marks.items.has(:hole) }
+
+// Stores a value in a cell, which is then known.
+internal fn Grid.put(edit self, point: Point, take value: T) {
+  @values.set(point, value)
+  @marks.set(point, :known)
+}
+
 // Makes holes of the cells in a rectangle, which may hang over the grid's edge.
 pub fn Grid.erase(edit self, rect: Rect) { @raise_marks(rect, :hole) }
 

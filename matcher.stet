@@ -46,3 +46,6 @@ pub fn Matcher.cost_up_to(self, corner: Point, source: Point, limit: Distance) -
 
   total
 }
+
+// The same sources and distance, for another target.
+pub fn Matcher.with_target(self, target: Grid<T>) -> Matcher<T> { Matcher { ..self, target } }

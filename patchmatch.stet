@@ -8,6 +8,7 @@
 pub module
 
 import ./field
+import ./filling
 import ./geometry
 import ./grid as grids
 import ./matcher
@@ -28,6 +29,7 @@ pub type Match = field.Match
 pub type Field = field.Field
 pub type Region = regions.Region
 pub type Search<T: Owned> = search.Search<T>
+pub type Filled<T: Owned> = filling.Filled<T>
 pub type Problem = problem.Problem
 
 // Matches every window of a grid to one elsewhere in that grid. A match is at least `min_shift`
@@ -58,4 +60,27 @@ pub fn match_between<T: Owned>(
   var found = Search.guess(target, source, distance, random, window, 0)
   found.improve(random, passes)
   found
+}
+
+// Fills a grid's holes with copies of its own cells. A grid with no holes is returned as it is.
+pub fn fill<T: Owned + Copy>(
+  grid: Grid<T>,
+  take distance: fn(T, T) -> Distance,
+  random: fn() -> u64,
+  window: Side = 7,
+  passes: Size = 6,
+) -> Filled<T> fails Problem {
+  Filled.of(grid, grid, distance, random, window, passes)
+}
+
+// Fills the holes of `target` with copies of the cells of `source`, which may have another size.
+pub fn fill_from<T: Owned + Copy>(
+  target: Grid<T>,
+  source: Grid<T>,
+  take distance: fn(T, T) -> Distance,
+  random: fn() -> u64,
+  window: Side = 7,
+  passes: Size = 6,
+) -> Filled<T> fails Problem {
+  Filled.of(target, source, distance, random, window, passes)
 }

@@ -1,0 +1,62 @@
+// A grid whose holes are being filled, and the matches that they're filled from.
+import ./field { Direction, Field }
+import ./geometry { Point, window_at }
+import ./grid { Grid }
+import ./holes { Holes }
+import ./matcher { Matcher }
+import ./plane { Plane }
+import ./vote { vote }
+
+// The matcher's target is the grid with its holes, which stays as it is.
+pub data Job<T: Owned> { matcher: Matcher<T>, holes: Holes, passes: Size }
+
+pub data Canvas<T: Owned> { grid: Grid<T>, origins: Plane<Point?>, field: Field }
+
+fn Canvas.blank<T: Owned + Copy>(job: Job<T>) -> Canvas<T> {
+  window = job.matcher.sources.window
+  Canvas {
+    grid: job.matcher.target,
+    origins: Plane<Point?>.filled(job.holes.area, none),
+    field: Field.unmatched(job.holes.area.corners(window), window),
+  }
+}
+
+// Fills the holes a layer at a time, so that each window is matched when most of it is known.
+pub fn Canvas.grown<T: Owned + Copy>(job: Job<T>, random: fn() -> u64) -> Canvas<T> {
+  var canvas = Canvas.blank(job)
+  for layer in job.holes.layers {
+    matcher = job.matcher.with_target(canvas.grid)
+    for corner in layer {
+      canvas.field.assign(corner, matcher.sources.pick(random), matcher)
+    }
+
+    for pass in 0..job.passes {
+      canvas.field.pass(layer, Direction.of_pass(pass), matcher, random)
+    }
+
+    for corner in layer {
+      window_at(corner, canvas.field.window).each_point(cell => {
+        if canvas.grid.marks.at(cell) == :hole { canvas.paint(cell, job) }
+      })
+    }
+  }
+
+  canvas.measure(job)
+  canvas
+}
+
+// Gives a cell the value that its windows vote for.
+fn Canvas.paint<T: Owned + Copy>(edit self, cell: Point, job: Job<T>) {
+  origin = vote(cell, @field, job.matcher) else panic("no matched window covers a hole")
+  @grid.put(cell, job.matcher.source.values.at(origin))
+  @origins.set(cell, origin)
+}
+
+// Brings the matches' costs up to date with the cells.
+fn Canvas.measure(edit self, job: Job<T>) {
+  matcher = job.matcher.with_target(@grid)
+  for corner in job.holes.windows {
+    current = @field.get(corner) else panic("a window that touches a hole has no match")
+    @field.assign(corner, current.source, matcher)
+  }
+}

@@ -1,0 +1,115 @@
+import patchmatch { Distance, Filled, Grid, Point, Problem, Rect, fill, fill_from }
+import random
+import ./model { Sketch, Window, cells_of, cost_of, drawn, gap, is_clear, static_at, windows_of }
+
+fn expected_problem(target: Grid<Int>, source: Grid<Int>, window: Size) -> Problem? {
+  if target.area().points().all(cell => target.mark_at(cell) != :hole) { return none }
+  if windows_of(target, window).is_empty() { return :window_too_large }
+  if windows_of(source, window).any(corner => is_clear(source, corner, window)) { return none }
+  :no_source
+}
+
+fn expect_sound(filled: Filled<Int>, target: Grid<Int>, source: Grid<Int>, window: Size) {
+  expect filled.grid.area() == target.area()
+  for cell in target.area().points() {
+    if target.mark_at(cell) != :hole {
+      expect filled.grid.get(cell) == target.get(cell) and filled.origin(cell) is none
+      expect filled.grid.mark_at(cell) == target.mark_at(cell)
+      continue
+    }
+
+    origin = filled.origin(cell) else panic("a hole has no origin")
+    expect source.mark_at(origin) == :known and filled.grid.mark_at(cell) == :known
+    expect filled.grid.get(cell) == source.get(origin)
+    covering = cells_of(Point { x: cell.x - window + 1, y: cell.y - window + 1 }, window)
+    expect covering.any(corner => filled.field.offset(corner) == origin.minus(cell))
+  }
+
+  for corner in windows_of(target, window) {
+    touched = cells_of(corner, window).any(cell => target.mark_at(cell) == :hole)
+    expect (filled.field.get(corner) is not none) == touched
+    found = filled.field.get(corner) else continue
+    expect is_clear(source, found.source, window)
+    expect found.cost == cost_of(filled.grid, corner, source, found.source, window)
+  }
+
+  expect filled.field.regions().sum(region => region.windows.size)
+    == target.area().points().count(corner => filled.field.get(corner) is not none)
+}
+
+type Passes = Int where 0 <= it <= 2
+
+test "a fill copies recorded sources into the holes, and nothing else" (
+  sketch: Sketch,
+  window: Window,
+  passes: Passes,
+  seed: u8,
+) {
+  grid = drawn(sketch)
+  var rng = random.new(seed)
+  filled = fill(grid, gap, () => rng.next(), window, passes) catch problem {
+    expect problem == expected_problem(grid, grid, window)
+    return
+  }
+
+  expect_sound(filled, grid, grid, window)
+}
+
+test "so does a fill from another grid" (sketches: (Sketch, Sketch), window: Window, seed: u8) {
+  (target, source) = (drawn(sketches.0), drawn(sketches.1))
+  var rng = random.new(seed)
+  filled = fill_from(target, source, gap, () => rng.next(), window) catch problem {
+    expect problem == expected_problem(target, source, window)
+    return
+  }
+
+  expect_sound(filled, target, source, window)
+}
+
+test "a grid of nothing but holes can be filled from another, but not from itself" {
+  source = Grid.filled_by(16, 16, static_at)
+  var target = Grid.filled_by(12, 9, _ => 0), rng = random.new(1)
+  target.erase(target.area())
+  expect_sound(fill_from(target, source, gap, () => rng.next(), window: 3), target, source, 3)
+  expect fill(target, gap, () => rng.next(), window: 3) fails :no_source
+}
+
+test "what's in a hole makes no difference" {
+  hole = Rect.sized(5, 5, 11, 11)
+  results = [0, 255].map(junk => {
+    var grid = Grid.filled_by(28, 24, at => if hole.has(at) { junk } else { static_at(at) })
+    grid.erase(hole)
+    var rng = random.new(1)
+    copy fill(grid, gap, () => rng.next(), window: 3, passes: 2).grid.cells()
+  })
+
+  expect results[0] == results[1]
+}
+
+fn mismatch(a: Text, b: Text) -> Distance {
+  if a == b { 0.0 } else { 1.0 }
+}
+
+fn brick_at(at: Point) -> Text {
+  is_joint = at.x % 6 == if at.y / 3 % 2 == 0 { 1 } else { 4 }
+  if at.y % 3 == 1 { "bed" } else if is_joint { "joint" } else { "brick" }
+}
+
+test "a wall is rebuilt exactly, in the middle, at an edge or in a corner" {
+  wall = Grid.filled_by(34, 28, brick_at)
+  var grid = copy wall, rng = random.new(1)
+  grid.erase(each(Rect.sized(11, 9, 12, 10), Rect.sized(0, 8, 9, 9), Rect.sized(24, 19, 10, 9)))
+  expect fill(grid, mismatch, () => rng.next()).grid.cells() == wall.cells()
+}
+
+test "a forbidden thing isn't cloned, even where it would fit best" {
+  (statue, twin) = (Rect.sized(2, 2, 4, 4), Rect.sized(12, 2, 4, 4))
+  var grid =
+    Grid.filled_by(20, 9, at => if statue.has(at) or twin.has(at) { "statue" } else { "lawn" })
+  grid.erase(Rect.sized(13, 3, 2, 2))
+  var rng = random.new(1)
+  middle = Point { x: 13, y: 3 }
+  expect fill(grid, mismatch, () => rng.next(), window: 3).grid.get(middle) == "statue"
+  grid.forbid_where((_, tile) => tile == "statue")
+  expect fill(grid, mismatch, () => rng.next(), window: 3).grid.get(middle) == "lawn"
+}
