@@ -8,7 +8,7 @@ import ./plane { Plane }
 import ./vote { vote }
 
 // The matcher's target is the grid with its holes, which stays as it is.
-pub data Job<T: Owned> { matcher: Matcher<T>, holes: Holes, passes: Size }
+pub data Job<T: Owned> { matcher: Matcher<T>, holes: Holes, passes: Size, rounds: Size }
 
 pub data Canvas<T: Owned> { grid: Grid<T>, origins: Plane<Point?>, field: Field }
 
@@ -43,6 +43,16 @@ pub fn Canvas.grown<T: Owned + Copy>(job: Job<T>, random: fn() -> u64) -> Canvas
 
   canvas.measure(job)
   canvas
+}
+
+// Takes turns at matching the windows to the cells, and voting on the cells by the matches. That
+// mends the seams where fronts met. The costs have to be up to date, and are left so.
+pub fn Canvas.refine<T: Owned + Copy>(edit self, job: Job<T>, random: fn() -> u64) {
+  for round in 0..job.rounds {
+    @field.pass(job.holes.windows, Direction.of_pass(round), job.matcher.with_target(@grid), random)
+    for cell in job.holes.cells { @paint(cell, job) }
+    @measure(job)
+  }
 }
 
 // Gives a cell the value that its windows vote for.

@@ -29,6 +29,7 @@ internal fn Filled.of<T: Owned + Copy>(
   random: fn() -> u64,
   window: Side,
   passes: Size,
+  rounds: Size,
 ) -> Filled<T> fails Problem {
   if not target.has_holes() { return Filled.unchanged(target, window) }
   if not target.fits(window) { fail :window_too_large }
@@ -38,9 +39,12 @@ internal fn Filled.of<T: Owned + Copy>(
     matcher: Matcher { target, source, sources: Frozen.of(sources), distance },
     holes,
     passes,
+    rounds,
   }
 
-  Canvas { grid, origins, field } = Canvas.grown(job, random)
+  var canvas = Canvas.grown(job, random)
+  canvas.refine(job, random)
+  Canvas { grid, origins, field } = take canvas
   Filled { grid, origins, field }
 }
 

@@ -63,14 +63,18 @@ pub fn match_between<T: Owned>(
 }
 
 // Fills a grid's holes with copies of its own cells. A grid with no holes is returned as it is.
+//
+// The holes are first closed from the rim inward, with `passes` passes for each layer. Then come
+// `rounds` rounds of refining, each of which makes one pass and chooses the cells again.
 pub fn fill<T: Owned + Copy>(
   grid: Grid<T>,
   take distance: fn(T, T) -> Distance,
   random: fn() -> u64,
   window: Side = 7,
   passes: Size = 6,
+  rounds: Size = 8,
 ) -> Filled<T> fails Problem {
-  Filled.of(grid, grid, distance, random, window, passes)
+  Filled.of(grid, grid, distance, random, window, passes, rounds)
 }
 
 // Fills the holes of `target` with copies of the cells of `source`, which may have another size.
@@ -81,6 +85,7 @@ pub fn fill_from<T: Owned + Copy>(
   random: fn() -> u64,
   window: Side = 7,
   passes: Size = 6,
+  rounds: Size = 8,
 ) -> Filled<T> fails Problem {
-  Filled.of(target, source, distance, random, window, passes)
+  Filled.of(target, source, distance, random, window, passes, rounds)
 }

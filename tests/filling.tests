@@ -1,6 +1,8 @@
 import patchmatch { Distance, Filled, Grid, Point, Problem, Rect, fill, fill_from }
 import random
-import ./model { Sketch, Window, cells_of, cost_of, drawn, gap, is_clear, static_at, windows_of }
+import ./model {
+  Sketch, Window, cells_of, cost_of, drawn, gap, is_clear, static_at, total_cost, windows_of,
+}
 
 fn expected_problem(target: Grid<Int>, source: Grid<Int>, window: Size) -> Problem? {
   if target.area().points().all(cell => target.mark_at(cell) != :hole) { return none }
@@ -37,17 +39,18 @@ fn expect_sound(filled: Filled<Int>, target: Grid<Int>, source: Grid<Int>, windo
     == target.area().points().count(corner => filled.field.get(corner) is not none)
 }
 
-type Passes = Int where 0 <= it <= 2
+type Few = Int where 0 <= it <= 2
 
 test "a fill copies recorded sources into the holes, and nothing else" (
   sketch: Sketch,
   window: Window,
-  passes: Passes,
+  passes: Few,
+  rounds: Few,
   seed: u8,
 ) {
   grid = drawn(sketch)
   var rng = random.new(seed)
-  filled = fill(grid, gap, () => rng.next(), window, passes) catch problem {
+  filled = fill(grid, gap, () => rng.next(), window, passes, rounds) catch problem {
     expect problem == expected_problem(grid, grid, window)
     return
   }
@@ -112,4 +115,17 @@ test "a forbidden thing isn't cloned, even where it would fit best" {
   expect fill(grid, mismatch, () => rng.next(), window: 3).grid.get(middle) == "statue"
   grid.forbid_where((_, tile) => tile == "statue")
   expect fill(grid, mismatch, () => rng.next(), window: 3).grid.get(middle) == "lawn"
+}
+
+fn hills_at(at: Point) -> Int {
+  height = 40.0 + 20.0 * (F64(at.x) / 3.1).sin() + 20.0 * (F64(at.y + at.x / 2) / 2.3).sin()
+  height.to_int_clamped(0, 80) + static_at(at) / 64
+}
+
+test "rounds of refining leave the filled part more like the rest" {
+  var grid = Grid.filled_by(30, 30, hills_at), rng = random.new(each(0..3))
+  grid.erase(Rect.sized(10, 10, 9, 9))
+  rough = fill(grid, gap, () => rng.next(), window: 5, rounds: 0)
+  refined = fill(grid, gap, () => rng.next(), window: 5)
+  expect total_cost(refined.field) < 0.9 * total_cost(rough.field)
 }

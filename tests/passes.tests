@@ -1,12 +1,6 @@
-import patchmatch { Distance, Field, Grid, Point, Rect, match_between, match_within }
+import patchmatch { Distance, Grid, Point, Rect, match_between, match_within }
 import random
-import ./model { Sketch, Window, cost_of, drawn, gap, static_at, windows_of }
-
-fn total_cost(field: Field) -> F64 {
-  var total = 0.0
-  for corner in field.area().points() { total += field.get(corner)?.cost else panic("no match") }
-  total
-}
+import ./model { Sketch, Window, cost_of, drawn, gap, static_at, total_cost, windows_of }
 
 test "no window's match gets worse in a pass" (sketch: Sketch, window: Window, seed: u8) {
   grid = drawn(sketch)
