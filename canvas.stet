@@ -2,13 +2,10 @@
 import ./field { Direction, Field }
 import ./geometry { Point, window_at }
 import ./grid { Grid }
-import ./holes { Holes }
-import ./matcher { Matcher }
+import ./job { Job }
 import ./plane { Plane }
+import ./scales { suggested_source }
 import ./vote { vote }
-
-// The matcher's target is the grid with its holes, which stays as it is.
-pub data Job<T: Owned> { matcher: Matcher<T>, holes: Holes, passes: Size, rounds: Size }
 
 pub data Canvas<T: Owned> { grid: Grid<T>, origins: Plane<Point?>, field: Field }
 
@@ -30,7 +27,7 @@ pub fn Canvas.grown<T: Owned + Copy>(job: Job<T>, random: fn() -> u64) -> Canvas
       canvas.field.assign(corner, matcher.sources.pick(random), matcher)
     }
 
-    for pass in 0..job.passes {
+    for pass in 0..job.effort.passes {
       canvas.field.pass(layer, Direction.of_pass(pass), matcher, random)
     }
 
@@ -45,10 +42,32 @@ pub fn Canvas.grown<T: Owned + Copy>(job: Job<T>, random: fn() -> u64) -> Canvas
   canvas
 }
 
+// Fills the holes by the matches that filled the halved grids.
+pub fn Canvas.enlarged<T: Owned + Copy>(
+  job: Job<T>,
+  coarse: Field,
+  random: fn() -> u64,
+) -> Canvas<T> {
+  var canvas = Canvas.blank(job)
+  sources = job.matcher.sources
+  for corner in job.holes.windows {
+    source = match suggested_source(corner, coarse) {
+      some(suggested) if sources.has(suggested) => suggested
+      else => sources.pick(random)
+    }
+
+    canvas.field.assign(corner, source, job.matcher)
+  }
+
+  for cell in job.holes.cells { canvas.paint(cell, job) }
+  canvas.measure(job)
+  canvas
+}
+
 // Takes turns at matching the windows to the cells, and voting on the cells by the matches. That
 // mends the seams where fronts met. The costs have to be up to date, and are left so.
 pub fn Canvas.refine<T: Owned + Copy>(edit self, job: Job<T>, random: fn() -> u64) {
-  for round in 0..job.rounds {
+  for round in 0..job.effort.rounds {
     @field.pass(job.holes.windows, Direction.of_pass(round), job.matcher.with_target(@grid), random)
     for cell in job.holes.cells { @paint(cell, job) }
     @measure(job)

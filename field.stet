@@ -28,6 +28,16 @@ pub fn Field.get(self, corner: Point) -> Match? {
 // How far a window's source is from it.
 pub fn Field.offset(self, corner: Point) -> Point? { (try @get(corner)).source.minus(corner) }
 
+// The sum of all the matches' costs.
+pub fn Field.total_cost(self) -> Distance {
+  var total = 0.0
+  for slot in @matches.items {
+    if slot is some(found) { total += found.cost }
+  }
+
+  total
+}
+
 // The regions that moved together, largest first. Each matched window is in exactly one.
 pub fn Field.regions(self) -> List<Region> { regions_of(self) }
 

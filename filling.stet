@@ -1,13 +1,13 @@
 // Fills a grid's holes with copies of source cells.
-import ./canvas { Canvas, Job }
+import ./canvas { Canvas }
 import ./field { Field }
 import ./geometry { Point, Rect }
 import ./grid { Grid, Side }
-import ./holes { Holes }
-import ./matcher { Distance, Matcher }
+import ./job { Effort, Job }
+import ./matcher { Distance }
 import ./plane { Plane }
 import ./problem { Problem }
-import ./sources { Sources }
+import ./scales { halved }
 
 pub type Filled<T: Owned> {
   // It has no holes. The cells that were filled are now known, and forbidden ones still forbidden.
@@ -28,27 +28,38 @@ internal fn Filled.of<T: Owned + Copy>(
   take distance: fn(T, T) -> Distance,
   random: fn() -> u64,
   window: Side,
-  passes: Size,
-  rounds: Size,
+  effort: Effort,
 ) -> Filled<T> fails Problem {
   if not target.has_holes() { return Filled.unchanged(target, window) }
-  if not target.fits(window) { fail :window_too_large }
-  sources = Sources.of(source.marks, window) else fail :no_source
-  holes = Holes.of(target.marks, window) else panic("the holes weren't found")
-  job = Job {
-    matcher: Matcher { target, source, sources: Frozen.of(sources), distance },
-    holes,
-    passes,
-    rounds,
-  }
-
-  var canvas = Canvas.grown(job, random)
-  canvas.refine(job, random)
-  Canvas { grid, origins, field } = take canvas
+  job = Job.new(target, source, distance, window, effort)
+  Canvas { grid, origins, field } = best_canvas(job, coarse_field(job, random), random)
   Filled { grid, origins, field }
 }
 
 fn Filled.unchanged<T: Owned + Copy>(grid: Grid<T>, window: Side) -> Filled<T> {
   nowhere = Rect.sized(0, 0, 0, 0)
   Filled { grid, field: Field.unmatched(nowhere, window), origins: Plane.new(nowhere, []) }
+}
+
+// Growing from the rim carries thin lines and exact patterns across a hole, but it loses its way in
+// a deep one. Enlarging a coarse fill keeps the large shapes, but halving may drop a line. Neither
+// wins on every grid, so both are tried, and the one whose windows match better is kept.
+fn best_canvas<T: Owned + Copy>(job: Job<T>, coarse: Field?, random: fn() -> u64) -> Canvas<T> {
+  var grown = Canvas.grown(job, random)
+  grown.refine(job, random)
+  var enlarged = Canvas.enlarged(job, coarse else return grown, random)
+  enlarged.refine(job, random)
+  if enlarged.field.total_cost() < grown.field.total_cost() { enlarged } else { grown }
+}
+
+// The matches that fill the halved grids, or none if those would be no help. Each call halves
+// the grids, so the recursion stays shallow.
+fn coarse_field<T: Owned + Copy>(job: Job<T>, random: fn() -> u64) -> Field? {
+  window = job.matcher.sources.window
+  if job.holes.layers.size <= window / 2 + 1 { return none }
+  (target, source) = (halved(job.matcher.target), halved(job.matcher.source))
+
+  // Halved grids may have no room for a window. The fill then goes on without them.
+  coarse = Job.new(target, source, job.matcher.distance, window, job.effort) catch _ { return none }
+  best_canvas(coarse, coarse_field(coarse, random), random).field
 }

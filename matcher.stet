@@ -1,6 +1,7 @@
 // Says which matches are allowed between two grids, and what each one costs.
 import ./geometry { Point }
-import ./grid { Grid }
+import ./grid { Grid, Side }
+import ./problem { Problem }
 import ./sources { Sources }
 
 // How unlike two cells or two windows are. It can be infinite, but not negative or NaN, since the
@@ -14,6 +15,18 @@ pub data Matcher<T: Owned> {
   sources: Frozen<Sources>,
   distance: fn(T, T) -> Distance,
   min_shift: Int = 0,
+}
+
+pub fn Matcher.new(
+  target: Grid<T>,
+  source: Grid<T>,
+  take distance: fn(T, T) -> Distance,
+  window: Side,
+  min_shift: Int,
+) -> Matcher<T> fails Problem {
+  if not target.fits(window) { fail :window_too_large }
+  sources = Sources.of(source.marks, window) else fail :no_source
+  Matcher { target, source, sources: Frozen.of(sources), distance, min_shift }
 }
 
 pub fn Matcher.allows(self, corner: Point, source: Point) -> Bool {

@@ -11,6 +11,7 @@ import ./field
 import ./filling
 import ./geometry
 import ./grid as grids
+import ./job { Effort }
 import ./matcher
 import ./problem
 import ./regions
@@ -65,7 +66,8 @@ pub fn match_between<T: Owned>(
 // Fills a grid's holes with copies of its own cells. A grid with no holes is returned as it is.
 //
 // The holes are first closed from the rim inward, with `passes` passes for each layer. Then come
-// `rounds` rounds of refining, each of which makes one pass and chooses the cells again.
+// `rounds` rounds of refining, each of which makes one pass and chooses the cells again. Deep holes
+// are also filled at half the size, and the better of the two fills is kept.
 pub fn fill<T: Owned + Copy>(
   grid: Grid<T>,
   take distance: fn(T, T) -> Distance,
@@ -74,7 +76,7 @@ pub fn fill<T: Owned + Copy>(
   passes: Size = 6,
   rounds: Size = 8,
 ) -> Filled<T> fails Problem {
-  Filled.of(grid, grid, distance, random, window, passes, rounds)
+  Filled.of(grid, grid, distance, random, window, Effort { passes, rounds })
 }
 
 // Fills the holes of `target` with copies of the cells of `source`, which may have another size.
@@ -87,5 +89,5 @@ pub fn fill_from<T: Owned + Copy>(
   passes: Size = 6,
   rounds: Size = 8,
 ) -> Filled<T> fails Problem {
-  Filled.of(target, source, distance, random, window, passes, rounds)
+  Filled.of(target, source, distance, random, window, Effort { passes, rounds })
 }

@@ -4,7 +4,6 @@ import ./geometry { Point }
 import ./grid { Grid, Side }
 import ./matcher { Distance, Matcher }
 import ./problem { Problem }
-import ./sources { Sources }
 
 // It borrows its grids and keeps its distance, so nothing can change what a recorded cost means.
 pub type Search<T: Owned> {
@@ -23,9 +22,7 @@ internal fn Search.guess(
   window: Side,
   min_shift: Int,
 ) -> Search<T> fails Problem {
-  if not target.fits(window) { fail :window_too_large }
-  sources = Sources.of(source.marks, window) else fail :no_source
-  matcher = Matcher { target, source, sources: Frozen.of(sources), distance, min_shift }
+  matcher = Matcher.new(target, source, distance, window, min_shift)
   area = target.area().corners(window)
   var field = Field.unmatched(area, window)
   corners = area.points()

@@ -1,8 +1,6 @@
 import patchmatch { Distance, Filled, Grid, Point, Problem, Rect, fill, fill_from }
 import random
-import ./model {
-  Sketch, Window, cells_of, cost_of, drawn, gap, is_clear, static_at, total_cost, windows_of,
-}
+import ./model { Sketch, Window, cells_of, cost_of, drawn, gap, is_clear, static_at, windows_of }
 
 fn expected_problem(target: Grid<Int>, source: Grid<Int>, window: Size) -> Problem? {
   if target.area().points().all(cell => target.mark_at(cell) != :hole) { return none }
@@ -127,5 +125,24 @@ test "rounds of refining leave the filled part more like the rest" {
   grid.erase(Rect.sized(10, 10, 9, 9))
   rough = fill(grid, gap, () => rng.next(), window: 5, rounds: 0)
   refined = fill(grid, gap, () => rng.next(), window: 5)
-  expect total_cost(refined.field) < 0.9 * total_cost(rough.field)
+  expect refined.field.total_cost() < 0.9 * rough.field.total_cost()
+}
+
+fn tartan_at(at: Point) -> Int { at.x / 8 % 2 + 2 * (at.y / 8 % 2) }
+
+// A window of 3 can't tell where in a square of 8 it is, but it can on a grid a quarter the size.
+test "shapes that are larger than the window are rebuilt, by way of smaller grids" {
+  tartan = Grid.filled_by(64, 64, tartan_at)
+  var grid = copy tartan, rng = random.new(each(0..3))
+  grid.erase(Rect.sized(20, 20, 24, 24))
+  filled = fill(grid, gap, () => rng.next(), window: 3, rounds: 2)
+  expect filled.grid.cells() == tartan.cells()
+}
+
+test "deep holes are filled soundly, whether or not the halved grids have a source" {
+  var grid = Grid.filled_by(21, 15, static_at), rng = random.new(1)
+  grid.erase(Rect.sized(0, 0, each(9, 14, 17, 18), each(11, 15)))
+  grid.forbid(Rect.sized(19, 7, 1, 1))
+  window = each(1, 2, 3)
+  expect_sound(fill(grid, gap, () => rng.next(), window, passes: 1, rounds: 1), grid, grid, window)
 }

@@ -14,11 +14,15 @@ fn expected_problem(target: Grid<Int>, source: Grid<Int>, window: Size, shift: I
 fn expect_sound(field: Field, target: Grid<Int>, source: Grid<Int>, shift: Int) {
   windows = windows_of(target, field.window)
   expect field.area().points() == windows
+  var total = 0.0
   for corner in windows {
     found = field.get(corner) else panic("a window has no match")
     expect is_clear(source, found.source, field.window) and is_apart(corner, found.source, shift)
     expect found.cost == cost_of(target, corner, source, found.source, field.window)
+    total += found.cost
   }
+
+  expect field.total_cost() == total
 }
 
 test "within a grid, each window is matched to a clear one elsewhere, if that can be done" (

@@ -1,6 +1,6 @@
 // Small generated grids, and the spec's words as slow code that only reads a grid's cells and
 // marks.
-import patchmatch { Distance, Field, Grid, Point, Rect }
+import patchmatch { Distance, Grid, Point, Rect }
 import random
 
 pub type Length = Int where 1 <= it <= 9
@@ -63,12 +63,6 @@ pub fn cost_of(
     if target.get(corner.plus(step)) is some(ours) { total += gap(ours, theirs) }
   }
 
-  total
-}
-
-pub fn total_cost(field: Field) -> F64 {
-  var total = 0.0
-  for found in field.area().points().filter_map(corner => field.get(corner)) { total += found.cost }
   total
 }
 

@@ -1,6 +1,6 @@
 import patchmatch { Distance, Grid, Point, Rect, match_between, match_within }
 import random
-import ./model { Sketch, Window, cost_of, drawn, gap, static_at, total_cost, windows_of }
+import ./model { Sketch, Window, cost_of, drawn, gap, static_at, windows_of }
 
 test "no window's match gets worse in a pass" (sketch: Sketch, window: Window, seed: u8) {
   grid = drawn(sketch)
@@ -47,7 +47,7 @@ test "random tries at shrinking distances close in on the best source" {
   source = Grid.filled_by(120, 120, point => point)
   target = Grid.new(1, 1, [Point { x: 101, y: 17 }])
   var rng = random.new(each(0..5))
-  expect total_cost(match_between(target, source, apart, () => rng.next(), 1, 100).field) == 0.0
+  expect match_between(target, source, apart, () => rng.next(), 1, 100).field.total_cost() == 0.0
 }
 
 test "passes come close to trying every source" {
@@ -61,9 +61,9 @@ test "passes come close to trying every source" {
   }
 
   var search = match_between(target, source, gap, () => rng.next(), window: 3)
-  expect least <= total_cost(search.field) <= 1.15 * least
+  expect least <= search.field.total_cost() <= 1.15 * least
   search.improve(() => rng.next(), passes: 40)
-  expect least <= total_cost(search.field) <= 1.02 * least
+  expect least <= search.field.total_cost() <= 1.02 * least
 }
 
 fn same_or_never(a: Int, b: Int) -> Distance {
@@ -73,5 +73,5 @@ fn same_or_never(a: Int, b: Int) -> Distance {
 test "an infinite distance is worse than any other" {
   grid = Grid.filled_by(12, 12, point => point.x % 3)
   var rng = random.new(1)
-  expect total_cost(match_within(grid, same_or_never, () => rng.next(), window: 2).field) == 0.0
+  expect match_within(grid, same_or_never, () => rng.next(), window: 2).field.total_cost() == 0.0
 }
