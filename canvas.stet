@@ -7,6 +7,10 @@ import ./plane { Plane }
 import ./scales { suggested_source }
 import ./vote { vote }
 
+// The rim gets this many times the passes of another layer. It has no matched neighbors to start
+// from, and all the other layers build on it.
+const rim_factor = 5
+
 pub data Canvas<T: Owned> { grid: Grid<T>, origins: Plane<Point?>, field: Field }
 
 fn Canvas.blank<T: Owned + Copy>(job: Job<T>) -> Canvas<T> {
@@ -21,13 +25,14 @@ fn Canvas.blank<T: Owned + Copy>(job: Job<T>) -> Canvas<T> {
 // Fills the holes a layer at a time, so that each window is matched when most of it is known.
 pub fn Canvas.grown<T: Owned + Copy>(job: Job<T>, random: fn() -> u64) -> Canvas<T> {
   var canvas = Canvas.blank(job)
-  for layer in job.holes.layers {
+  for depth, layer in job.holes.layers {
     matcher = job.matcher.with_target(canvas.grid)
     for corner in layer {
       canvas.field.assign(corner, matcher.sources.pick(random), matcher)
     }
 
-    for pass in 0..job.effort.passes {
+    passes = if depth == 0 { rim_factor * job.effort.passes } else { job.effort.passes }
+    for pass in 0..passes {
       canvas.field.pass(layer, Direction.of_pass(pass), matcher, random)
     }
 

@@ -65,9 +65,10 @@ pub fn match_between<T: Owned>(
 
 // Fills a grid's holes with copies of its own cells. A grid with no holes is returned as it is.
 //
-// The holes are first closed from the rim inward, with `passes` passes for each layer. Then come
-// `rounds` rounds of refining, each of which makes one pass and chooses the cells again. Deep holes
-// are also filled at half the size, and the better of the two fills is kept.
+// The holes are first closed from the rim inward, with `passes` passes for each layer, and more for
+// the rim. Then come `rounds` rounds of refining, each of which makes one pass and chooses the
+// cells again. Deep holes are also filled at half the size, and the better of the two fills is
+// kept.
 pub fn fill<T: Owned + Copy>(
   grid: Grid<T>,
   take distance: fn(T, T) -> Distance,

@@ -123,8 +123,8 @@ fn hills_at(at: Point) -> Int {
 test "rounds of refining leave the filled part more like the rest" {
   var grid = Grid.filled_by(30, 30, hills_at), rng = random.new(each(0..3))
   grid.erase(Rect.sized(10, 10, 9, 9))
-  rough = fill(grid, gap, () => rng.next(), window: 5, rounds: 0)
-  refined = fill(grid, gap, () => rng.next(), window: 5)
+  rough = fill(grid, gap, () => rng.next(), window: 5, passes: 1, rounds: 0)
+  refined = fill(grid, gap, () => rng.next(), window: 5, passes: 1)
   expect refined.field.total_cost() < 0.9 * rough.field.total_cost()
 }
 
@@ -145,4 +145,21 @@ test "deep holes are filled soundly, whether or not the halved grids have a sour
   grid.forbid(Rect.sized(19, 7, 1, 1))
   window = each(1, 2, 3)
   expect_sound(fill(grid, gap, () => rng.next(), window, passes: 1, rounds: 1), grid, grid, window)
+}
+
+fn dune_at(at: Point) -> F64 {
+  (x, y) = (F64(at.x), F64(at.y))
+  0.5 + 0.4 * (x / 3.0 + y / 2.0 + 1.2 * (y / 2.5).sin()).sin() + 0.08 * (x / 9.0).sin()
+}
+
+fn squared_gap(a: F64, b: F64) -> Distance { (a - b) * (a - b) }
+
+// A few poor matches on the rim used to send a ridge astray, with errors of about 0.2.
+test "ridges are carried across a hole, even with no refining" {
+  dunes = Grid.filled_by(72, 20, dune_at)
+  var grid = copy dunes, rng = random.new(each(0..5)), error = 0.0
+  grid.erase(Rect.sized(26, 6, 20, 8))
+  filled = fill(grid, squared_gap, () => rng.next(), rounds: 0)
+  for i, height in filled.grid.cells() { error += squared_gap(height, dunes.cells()[i]) }
+  expect (error / 160.0).sqrt() < 0.12
 }
