@@ -69,6 +69,10 @@ internal fn Rect.corners(self, side: Int) -> Rect {
   Rect { ..self, right: @right - side + 1, bottom: @bottom - side + 1 }
 }
 
+internal spec fn is_in_window(cell: Point, corner: Point, side: Int) -> Bool {
+  corner.x <= cell.x < corner.x + side and corner.y <= cell.y < corner.y + side
+}
+
 // How many steps apart two points are, where a step may be diagonal.
 internal fn Point.steps_to(self, other: Point) -> Int {
   max((@x - other.x).abs(), (@y - other.y).abs())

@@ -9,6 +9,11 @@ pub type Plane<T: Owned> { pub readonly area: Rect, pub readonly items: List<T> 
 pub fn Plane.new(area: Rect, take items: List<T>) -> Plane<T> { Plane { area, items } }
 
 pub fn Plane.filled<T: Owned + Copy>(area: Rect, item: T) -> Plane<T> {
+  claim result.area == area
+  claim every point: Point {
+    if area.has(point) { identical(result.at(point), item) }
+  }
+
   Plane { area, items: List.filled(area.width() * area.height(), item) }
 }
 
@@ -34,6 +39,10 @@ pub fn Plane.get(self, point: Point) -> read T? {
 
 pub fn Plane.set(edit self, point: Point, take item: T) {
   require @area.has(point)
+  claim @area == old @area and identical(@at(point), old item)
+  claim every other: Point {
+    if @area.has(other) and other != point { identical(@at(other), (old self).at(other)) }
+  }
 
   @items[index_in(@area, point)] = item
 }

@@ -1,43 +1,106 @@
 // The windows of a grid that may be matched to: those whose cells are all known and not forbidden.
 // A window is named by its top left corner.
-import ./geometry { Point, Rect }
+import ./geometry { Point, Rect, is_in_window }
 import ./grid { Mark, Side }
 import ./plane { Plane }
 
 // Sources that are side by side in one row. `rank` is how many sources come before them.
-type Run { start: Point, rank: Size }
+type Run { start: Point, length: Side, rank: Size }
+
+fn Run.end(self) -> Point { Point { ..@start, x: @start.x + @length - 1 } }
 
 pub type Sources {
   pub readonly window: Side,
-  pub readonly count: Size,
   is_source: Plane<Bool>,
   runs: List<Run>,
   // The leftmost, rightmost, highest and lowest sources.
   outermost: [Point; 4],
 }
+  claim @runs.size > 0 and are_runs_of(@runs, @is_source)
+  claim every corner in @outermost { @is_source.area.has(corner) and @is_source.at(corner) }
+
+// Whether a window lies inside its grid, and touches no hole and no forbidden cell.
+pub spec fn is_clear(marks: Plane<Mark>, corner: Point, window: Int) -> Bool {
+  marks.area.has(corner)
+    and corner.x + window <= marks.area.right
+    and corner.y + window <= marks.area.bottom
+    and every cell: Point {
+      if is_in_window(cell, corner, window) { marks.area.has(cell) and marks.at(cell) == :known }
+    }
+}
 
 // Returns none if the grid has no window that could be a source.
 pub fn Sources.of(marks: Plane<Mark>, window: Side) -> Sources? {
-  is_source = windows_where_all(marks, marks.area, window, mark => mark == :known)
-  var runs = List<Run>(), ends = List<Point>(), count = 0
-  is_source.area.each_point(corner => {
-    if not is_source.at(corner) { return }
-    if is_source.get(Point { ..corner, x: corner.x - 1 }) != true {
-      runs.push(Run { start: corner, rank: count })
+  claim if result is some(found) {
+    found.window == window and found.area() == marks.area.corners(window)
+  }
+
+  claim if result is some(found) {
+    every corner: Point {
+      if found.has(corner) { is_clear(marks, corner, window) }
     }
+  }
 
-    if is_source.get(Point { ..corner, x: corner.x + 1 }) != true { ends.push(corner) }
-    count += 1
-  })
-
+  is_source = windows_where_all(marks, marks.area, window, mark => mark == :known)
+  runs = runs_of(is_source)
   outermost = [
     (try runs.min_by(run => run.start.x)).start,
-    try ends.max_by(end => end.x),
+    (try runs.max_by(run => run.end().x)).end(),
     (try runs.first()).start,
-    try ends.last(),
+    (try runs.last()).start,
   ]
 
-  Sources { window, count, is_source, runs, outermost }
+  Sources { window, is_source, runs, outermost }
+}
+
+fn runs_of(is_source: Plane<Bool>) -> List<Run> {
+  claim are_runs_of(result, is_source)
+
+  area = is_source.area
+  var runs = List<Run>()
+  for y in area.top..area.bottom {
+    invariant are_runs_of(runs, is_source)
+
+    var x = area.left
+    while x < area.right {
+      invariant are_runs_of(runs, is_source) and x >= area.left
+
+      start = Point { x, y }
+      while x < area.right and is_source.at(Point { x, y }) {
+        invariant x >= start.x and every cell: Point {
+          if cell.y == y and start.x <= cell.x < x { area.has(cell) and is_source.at(cell) }
+        }
+
+        x += 1
+      }
+
+      if x > start.x {
+        runs.push(Run { start, length: x - start.x, rank: count_in(runs) })
+      }
+
+      x += 1
+    }
+  }
+
+  runs
+}
+
+fn count_in(runs: [Run]) -> Int {
+  if runs.last() is some(run) { run.rank + run.length } else { 0 }
+}
+
+// Whether the runs have only sources, and number them from 0 with no gaps.
+spec fn are_runs_of(runs: [Run], is_source: Plane<Bool>) -> Bool {
+  (every i, run in runs {
+    run.rank == if i == 0 { 0 } else { runs[i - 1].rank + runs[i - 1].length }
+  })
+    and every run in runs {
+      every cell: Point {
+        if cell.y == run.start.y and run.start.x <= cell.x < run.start.x + run.length {
+          is_source.area.has(cell) and is_source.at(cell)
+        }
+      }
+    }
 }
 
 // The corners of all the grid's windows, whether they're sources or not.
@@ -47,13 +110,17 @@ pub fn Sources.has(self, corner: Point) -> Bool { @area().has(corner) and @is_so
 
 // Picks any source, each as likely as the next.
 pub fn Sources.pick(self, random: fn() -> u64) -> Point {
-  rank = below(@count, random)
+  claim @has(result)
+
+  rank = below(count_in(@runs), random)
   run = @runs[@runs.partition_point(run => run.rank <= rank) - 1]
   Point { ..run.start, x: run.start.x + (rank - run.rank) }
 }
 
 // Picks a source that's at least `steps` from a point. It returns none only if there isn't one.
 pub fn Sources.pick_away_from(self, point: Point, steps: Int, random: fn() -> u64) -> Point? {
+  claim if result is some(source) { @has(source) and source.steps_to(point) >= steps }
+
   picked = @pick(random)
   if picked.steps_to(point) >= steps { return picked }
 
@@ -64,6 +131,7 @@ pub fn Sources.pick_away_from(self, point: Point, steps: Int, random: fn() -> u6
 // A number from 0 to `count - 1`. It's a remainder, so that a generator with under 64 bits will do.
 pub fn below(count: Int, random: fn() -> u64) -> Int {
   require count >= 1
+  claim 0 <= result < count
 
   Int(random() % u64(count))
 }
@@ -76,15 +144,39 @@ pub fn windows_where_all(
   window: Side,
   test: fn(Mark) -> Bool,
 ) -> Plane<Bool> {
+  claim result.area == area.corners(window)
+  claim only_passing_windows(result, marks, window, test)
+
   var passes = Plane.filled(area.corners(window), false)
 
   // For each column, how many rows in a row have had a window's width of passing marks end there.
   var heights = List.filled(area.width(), 0)
   for y in area.top..area.bottom {
+    invariant passes.area == area.corners(window) and heights.size == area.width()
+    invariant only_passing_windows(passes, marks, window, test)
+    invariant every i, height in heights {
+      all_pass(marks, area.left + i + 1, y, window, height, test)
+    }
+
     var width = 0
     for x in area.left..area.right {
+      invariant passes.area == area.corners(window) and heights.size == area.width()
+      invariant only_passing_windows(passes, marks, window, test)
+      invariant all_pass(marks, x, y + 1, width, 1, test)
+      invariant every i, height in heights {
+        all_pass(
+          marks,
+          area.left + i + 1,
+          if area.left + i < x { y + 1 } else { y },
+          window,
+          height,
+          test,
+        )
+      }
+
       width = if test(marks.at(Point { x, y })) { width + 1 } else { 0 }
       height = if width >= window { heights[x - area.left] + 1 } else { 0 }
+      prove all_pass(marks, x + 1, y + 1, window, height, test)
       heights[x - area.left] = height
       if height >= window {
         passes.set(Point { x: x - window + 1, y: y - window + 1 }, true)
@@ -93,4 +185,34 @@ pub fn windows_where_all(
   }
 
   passes
+}
+
+spec fn only_passing_windows(
+  passes: Plane<Bool>,
+  marks: Plane<Mark>,
+  window: Int,
+  test: fn(Mark) -> Bool,
+) -> Bool {
+  every corner: Point {
+    if passes.area.has(corner) and passes.at(corner) {
+      all_pass(marks, corner.x + window, corner.y + window, window, window, test)
+    }
+  }
+}
+
+// Whether the rectangle of this size that ends just before `right` and `bottom` has only marks that
+// pass.
+spec fn all_pass(
+  marks: Plane<Mark>,
+  right: Int,
+  bottom: Int,
+  width: Int,
+  height: Int,
+  test: fn(Mark) -> Bool,
+) -> Bool {
+  every cell: Point {
+    if right - width <= cell.x < right and bottom - height <= cell.y < bottom {
+      marks.area.has(cell) and test(marks.at(cell))
+    }
+  }
 }

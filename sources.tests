@@ -34,7 +34,8 @@ test "the sources are the windows of known cells, and each can be picked" (
   }
 
   Rect.sized(-1, -1, 9, 8).each_point(corner => expect sources.has(corner) == expected.has(corner))
-  expect List.filled_by(sources.count, rank => sources.pick(() => u64(rank))) == expected
+  expect List.filled_by(2 * expected.size, rank => sources.pick(() => u64(rank)))
+    == expected + expected
 }
 
 test "a far source is found whenever there is one" (holes: List<Spot>, window: Small, draw: u64) {
