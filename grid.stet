@@ -46,6 +46,10 @@ pub fn Grid.height(self) -> Int { @values.area.bottom }
 
 internal fn Grid.fits(self, window: Side) -> Bool { window <= @width() and window <= @height() }
 
+internal fn Grid.has_window(self, corner: Point, window: Side) -> Bool {
+  0 <= corner.x <= @width() - window and 0 <= corner.y <= @height() - window
+}
+
 // All the cells, a row at a time, with their placeholders where there are holes.
 pub fn Grid.cells(self) -> [T] { @values.items }
 

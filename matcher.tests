@@ -13,16 +13,14 @@ test "a cost adds up the window's cells, leaving out holes but not forbidden cel
   target.erase(Rect.sized(1, 0, 1, 1))
   target.forbid(Rect.sized(0, 1, 1, 1))
   source = Grid.new(3, 2, [1.0, 2.0, 4.0, 8.0, 16.0, 32.0])
-  sources = Frozen.of(try Sources.of(source.marks, 2))
-  matcher = Matcher { target, source, sources, distance: climb }
+  matcher = Matcher.new(target, source, climb, 2, 0)
   expect matcher.cost(origin, origin) == 25.0 and matcher.cost(origin, shifted) == 50.0
 }
 
 test "a sum that's cut short is never mistaken for one within the limit" {
   target = Grid.new(2, 2, [0.0, 0.0, 0.0, 0.0])
   source = Grid.new(2, 2, [1.0, 2.0, 4.0, 8.0])
-  sources = Frozen.of(try Sources.of(source.marks, 2))
-  matcher = Matcher { target, source, sources, distance: climb }
+  matcher = Matcher.new(target, source, climb, 2, 0)
   limit = F64(each(0..20))
   cost = matcher.cost_up_to(origin, origin, limit)
   expect if limit >= 15.0 { cost == 15.0 } else { cost > limit }
@@ -30,7 +28,6 @@ test "a sum that's cut short is never mistaken for one within the limit" {
 
 test "a match has to be a source, and far enough away" {
   grid = Grid.new(3, 1, [1.0, 2.0, 3.0])
-  sources = Frozen.of(try Sources.of(grid.marks, 1))
-  matcher = Matcher { target: grid, source: grid, sources, distance: climb, min_shift: 2 }
+  matcher = Matcher.new(grid, grid, climb, 1, 2)
   expect [0, 1, 2, 3].filter(x => matcher.allows(origin, Point { x, y: 0 })) == [2]
 }
