@@ -14,6 +14,9 @@ pub data Match { source: Point, cost: Distance }
 pub type Field { pub readonly window: Side, internal matches: Plane<Match?> }
 
 internal fn Field.unmatched(area: Rect, window: Side) -> Field {
+  claim result.window == window and result.area() == area
+  claim every corner: Point { result.get(corner) is none }
+
   Field { window, matches: Plane<Match?>.filled(area, none) }
 }
 
@@ -43,7 +46,18 @@ pub fn Field.regions(self) -> List<Region> { regions_of(self) }
 
 // Matches a window to a source and records the cost, whatever match it had before.
 internal fn Field.assign<T: Owned>(edit self, corner: Point, source: Point, matcher: Matcher<T>) {
-  @matches.set(corner, Match { source, cost: matcher.cost(corner, source) })
+  claim @get(corner) is some(found)
+    and found.source == source
+    and has_true_cost(corner, found, matcher)
+  claim @differs_only_at(corner, old self)
+
+  @put(corner, Match { source, cost: matcher.cost(corner, source) })
+}
+
+fn Field.put(edit self, corner: Point, found: Match) {
+  claim identical(@get(corner), some(found)) and @differs_only_at(corner, old self)
+
+  @matches.set(corner, found)
 }
 
 // The order in which a pass visits its windows. A good match can cross the whole grid in one pass,
@@ -62,11 +76,15 @@ internal fn Field.pass<T: Owned>(
   matcher: Matcher<T>,
   random: fn() -> u64,
 ) {
+  claim @is_step_from(old self, matcher)
+
   for i in 0..corners.size {
+    invariant @is_step_from(old self, matcher)
+
     corner = corners[if direction == :forward { i } else { corners.size - 1 - i }]
     current = @get(corner) else panic("a pass was given a window that has no match")
     spread = @best_of_neighbors(corner, current, direction, matcher)
-    @matches.set(corner, best_of_random(corner, spread, matcher, random))
+    @put(corner, best_of_random(corner, spread, matcher, random))
   }
 }
 
@@ -79,9 +97,13 @@ fn Field.best_of_neighbors<T: Owned>(
   direction: Direction,
   matcher: Matcher<T>,
 ) -> Match {
+  claim may_replace(corner, result, current, matcher)
+
   ahead = if direction == :forward { 1 } else { -1 }
   var best = current
   for (x, y) in [(ahead, 0), (0, ahead), (-ahead, 0), (0, -ahead)] {
+    invariant may_replace(corner, best, current, matcher)
+
     step = Point { x, y }
     neighbor = @get(corner.plus(step)) else continue
     best = better(corner, best, neighbor.source.minus(step), matcher, wins_tie: x + y != ahead)
@@ -98,11 +120,15 @@ fn best_of_random<T: Owned>(
   matcher: Matcher<T>,
   random: fn() -> u64,
 ) -> Match {
+  claim may_replace(corner, result, current, matcher)
+
   if current.cost == 0.0 { return current }
   area = matcher.sources.area()
   var best = better(corner, current, matcher.sources.pick(random), matcher)
   var radius = max(area.width(), area.height()) / 2
   while radius >= 1 {
+    invariant may_replace(corner, best, current, matcher)
+
     near = window_at(best.source, 1).grown(radius).overlap(area)
     x = near.left + below(near.width(), random)
     y = near.top + below(near.height(), random)
@@ -121,7 +147,38 @@ fn better<T: Owned>(
   matcher: Matcher<T>,
   wins_tie: Bool = false,
 ) -> Match {
+  claim may_replace(corner, result, best, matcher)
+
   if source == best.source or not matcher.allows(corner, source) { return best }
   cost = matcher.cost_up_to(corner, source, best.cost)
   if cost < best.cost or (wins_tie and cost == best.cost) { Match { source, cost } } else { best }
+}
+
+// The claims are written in terms of these definitions, which are never compiled.
+
+internal spec fn has_true_cost<T: Owned>(corner: Point, found: Match, matcher: Matcher<T>) -> Bool {
+  identical(found.cost, matcher.exact_cost(corner, found.source))
+}
+
+// A window keeps its match, or gets one that's allowed, truly measured and no worse.
+spec fn may_replace<T: Owned>(corner: Point, now: Match, was: Match, matcher: Matcher<T>) -> Bool {
+  now.cost <= was.cost
+    and (identical(now, was)
+      or (matcher.is_allowed(corner, now.source) and has_true_cost(corner, now, matcher)))
+}
+
+// The same windows are matched as before, and each by a match that may replace its old one.
+internal spec fn Field.is_step_from<T: Owned>(self, before: Field, matcher: Matcher<T>) -> Bool {
+  @window == before.window and @area() == before.area() and every corner: Point {
+    match before.get(corner) {
+      some(was) => @get(corner) is some(now) and may_replace(corner, now, was, matcher)
+      none => @get(corner) is none
+    }
+  }
+}
+
+internal spec fn Field.differs_only_at(self, corner: Point, before: Field) -> Bool {
+  @window == before.window
+    and @area() == before.area()
+    and every other: Point { other == corner or identical(@get(other), before.get(other)) }
 }

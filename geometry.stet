@@ -73,6 +73,11 @@ internal spec fn is_in_window(cell: Point, corner: Point, side: Int) -> Bool {
   corner.x <= cell.x < corner.x + side and corner.y <= cell.y < corner.y + side
 }
 
+// Whether two points are at least `steps` apart, across or down.
+internal spec fn is_apart(a: Point, b: Point, steps: Int) -> Bool {
+  a.x - b.x >= steps or b.x - a.x >= steps or a.y - b.y >= steps or b.y - a.y >= steps
+}
+
 // How many steps apart two points are, where a step may be diagonal.
 internal fn Point.steps_to(self, other: Point) -> Int {
   max((@x - other.x).abs(), (@y - other.y).abs())
@@ -80,7 +85,20 @@ internal fn Point.steps_to(self, other: Point) -> Int {
 
 // The cells, a row at a time from the top left.
 pub fn Rect.points(self) -> List<Point> {
+  claim every point: Point { result.has(point) == @has(point) }
+
   var points = List<Point>()
-  @each_point(point => points.push(point))
+  for y in @top..@bottom {
+    invariant every point: Point { points.has(point) == (@has(point) and point.y < y) }
+
+    for x in @left..@right {
+      invariant every point: Point {
+        points.has(point) == (@has(point) and (point.y < y or (point.y == y and point.x < x)))
+      }
+
+      points.push(Point { x, y })
+    }
+  }
+
   points
 }

@@ -1,5 +1,5 @@
 // Says which matches are allowed between two grids, and what each one costs.
-import ./geometry { Point }
+import ./geometry { Point, is_apart }
 import ./grid { Grid, Side }
 import ./problem { Problem }
 import ./sources { Sources, is_clear }
@@ -41,6 +41,8 @@ pub fn Matcher.new(
 }
 
 pub fn Matcher.allows(self, corner: Point, source: Point) -> Bool {
+  claim result == @is_allowed(corner, source)
+
   @sources.has(source) and source.steps_to(corner) >= @min_shift
 }
 
@@ -80,6 +82,10 @@ pub fn Matcher.cost_up_to(self, corner: Point, source: Point, limit: Distance) -
   }
 
   total
+}
+
+pub spec fn Matcher.is_allowed(self, corner: Point, source: Point) -> Bool {
+  @sources.has(source) and is_apart(source, corner, @min_shift)
 }
 
 // What a match really costs, with nothing cut short and nothing remembered.

@@ -44,6 +44,10 @@ pub fn match_within<T: Owned>(
   passes: Size = 6,
   min_shift: Side? = none,
 ) -> Search<T> fails Problem {
+  claim if succeeds {
+    result.is_search_of(grid, grid, window, min_shift else window)
+  }
+
   var found = Search.guess(grid, grid, distance, random, window, min_shift else window)
   found.improve(random, passes)
   found
@@ -58,6 +62,8 @@ pub fn match_between<T: Owned>(
   window: Side = 7,
   passes: Size = 6,
 ) -> Search<T> fails Problem {
+  claim if succeeds { result.is_search_of(target, source, window, 0) }
+
   var found = Search.guess(target, source, distance, random, window, 0)
   found.improve(random, passes)
   found

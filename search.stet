@@ -1,6 +1,7 @@
 // A search for every window's match, on grids that stay as they are.
-import ./field { Direction, Field }
-import ./geometry { Point }
+import ./field { Direction, Field, has_true_cost }
+import ./geometry { Point, is_apart }
+import ./sources { is_clear }
 import ./grid { Grid, Side }
 import ./matcher { Distance, Matcher }
 import ./problem { Problem }
@@ -12,6 +13,13 @@ pub type Search<T: Owned> {
   pub readonly field: Field,
   pub readonly passes_made: Size = 0,
 }
+  claim @field.window == @matcher.sources.window
+  // Every match is allowed, and its recorded cost is its real one.
+  claim every corner: Point {
+    if @field.get(corner) is some(found) {
+      @matcher.is_allowed(corner, found.source) and has_true_cost(corner, found, @matcher)
+    }
+  }
 
 // Guesses a source for every window of the target.
 internal fn Search.guess(
@@ -22,11 +30,21 @@ internal fn Search.guess(
   window: Side,
   min_shift: Int,
 ) -> Search<T> fails Problem {
+  claim if succeeds { result.is_search_of(target, source, window, min_shift) }
+
   matcher = Matcher.new(target, source, distance, window, min_shift)
   area = target.area().corners(window)
   var field = Field.unmatched(area, window)
   corners = area.points()
-  for corner in corners {
+  for done, corner in corners {
+    invariant field.window == window and field.area() == area
+    invariant every i in 0..done { field.get(corners[i]) is not none }
+    invariant every at: Point {
+      if field.get(at) is some(found) {
+        matcher.is_allowed(at, found.source) and has_true_cost(at, found, matcher)
+      }
+    }
+
     guess = matcher.sources.pick_away_from(corner, min_shift, random)
       else fail :no_source_elsewhere(corner)
 
@@ -38,8 +56,45 @@ internal fn Search.guess(
 
 // Makes more passes. In each, every window tries its neighbors' offsets and then some random ones.
 pub fn Search.improve(edit self, random: fn() -> u64, passes: Size = 1) {
+  claim identical(@matcher, old @matcher)
+  claim @field.is_step_from(old @field, @matcher)
+
+  // No match gets worse, going by the cells themselves and not by the recorded costs.
+  claim every corner: Point {
+    if (old @field).get(corner) is some(was) {
+      @field.get(corner) is some(now)
+        and @matcher.exact_cost(corner, now.source) <= @matcher.exact_cost(corner, was.source)
+    }
+  }
+
   for _ in 0..passes {
+    invariant @field.is_step_from(old @field, @matcher)
+
     @field.pass(@corners, Direction.of_pass(@passes_made), @matcher, random)
     @passes_made += 1
   }
+}
+
+// Whether this is a search of these grids, in which exactly the target's windows have matches, and
+// each source is clear and far enough away.
+internal spec fn Search.is_search_of(
+  self,
+  target: Grid<T>,
+  source: Grid<T>,
+  window: Int,
+  min_shift: Int,
+) -> Bool {
+  identical(@matcher.target, target)
+    and identical(@matcher.source, source)
+    and @field.window == window
+    and every corner: Point {
+      is_inside =
+        0 <= corner.x <= target.width() - window and 0 <= corner.y <= target.height() - window
+      match @field.get(corner) {
+        some(found) => is_inside
+          and is_clear(source.marks, found.source, window)
+          and is_apart(found.source, corner, min_shift)
+        none => not is_inside
+      }
+    }
 }

@@ -1,6 +1,6 @@
 // The windows of a grid that may be matched to: those whose cells are all known and not forbidden.
 // A window is named by its top left corner.
-import ./geometry { Point, Rect, is_in_window }
+import ./geometry { Point, Rect, is_apart, is_in_window }
 import ./grid { Mark, Side }
 import ./plane { Plane }
 
@@ -119,7 +119,7 @@ pub fn Sources.pick(self, random: fn() -> u64) -> Point {
 
 // Picks a source that's at least `steps` from a point. It returns none only if there isn't one.
 pub fn Sources.pick_away_from(self, point: Point, steps: Int, random: fn() -> u64) -> Point? {
-  claim if result is some(source) { @has(source) and source.steps_to(point) >= steps }
+  claim if result is some(source) { @has(source) and is_apart(source, point, steps) }
 
   picked = @pick(random)
   if picked.steps_to(point) >= steps { return picked }
