@@ -43,7 +43,7 @@ pub fn Canvas.grown<T: Owned + Copy>(job: Job<T>, random: fn() -> u64) -> Canvas
     }
   }
 
-  canvas.measure(job)
+  canvas.repaint(job)
   canvas
 }
 
@@ -64,8 +64,7 @@ pub fn Canvas.enlarged<T: Owned + Copy>(
     canvas.field.assign(corner, source, job.matcher)
   }
 
-  for cell in job.holes.cells { canvas.paint(cell, job) }
-  canvas.measure(job)
+  canvas.repaint(job)
   canvas
 }
 
@@ -74,8 +73,7 @@ pub fn Canvas.enlarged<T: Owned + Copy>(
 pub fn Canvas.refine<T: Owned + Copy>(edit self, job: Job<T>, random: fn() -> u64) {
   for round in 0..job.effort.rounds {
     @field.pass(job.holes.windows, Direction.of_pass(round), job.matcher.with_target(@grid), random)
-    for cell in job.holes.cells { @paint(cell, job) }
-    @measure(job)
+    @repaint(job)
   }
 }
 
@@ -86,8 +84,9 @@ fn Canvas.paint<T: Owned + Copy>(edit self, cell: Point, job: Job<T>) {
   @origins.set(cell, origin)
 }
 
-// Brings the matches' costs up to date with the cells.
-fn Canvas.measure(edit self, job: Job<T>) {
+// Votes on every hole, and brings the matches' costs up to date with the cells.
+fn Canvas.repaint<T: Owned + Copy>(edit self, job: Job<T>) {
+  for cell in job.holes.cells { @paint(cell, job) }
   matcher = job.matcher.with_target(@grid)
   for corner in job.holes.windows {
     current = @field.get(corner) else panic("a window that touches a hole has no match")
