@@ -14,6 +14,8 @@ const rim_factor = 5
 pub data Canvas<T: Owned> { grid: Grid<T>, origins: Plane<Point?>, field: Field }
 
 fn Canvas.blank<T: Owned + Copy>(job: Job<T>) -> Canvas<T> {
+  claim result.is_faithful(job)
+
   window = job.matcher.sources.window
   Canvas {
     grid: job.matcher.target,
@@ -24,20 +26,32 @@ fn Canvas.blank<T: Owned + Copy>(job: Job<T>) -> Canvas<T> {
 
 // Fills the holes a layer at a time, so that each window is matched when most of it is known.
 pub fn Canvas.grown<T: Owned + Copy>(job: Job<T>, random: fn() -> u64) -> Canvas<T> {
+  claim result.is_finished(job)
+
   var canvas = Canvas.blank(job)
   for depth, layer in job.holes.layers {
+    invariant canvas.is_faithful(job)
+
     matcher = job.matcher.with_target(canvas.grid)
     for corner in layer {
+      invariant canvas.field.uses_only(matcher.sources)
+
       canvas.field.assign(corner, matcher.sources.pick(random), matcher)
     }
 
     passes = if depth == 0 { rim_factor * job.effort.passes } else { job.effort.passes }
     for pass in 0..passes {
+      invariant canvas.field.uses_only(matcher.sources)
+
       canvas.field.pass(layer, Direction.of_pass(pass), matcher, random)
     }
 
     for corner in layer {
+      invariant canvas.is_faithful(job)
+
       window_at(corner, canvas.field.window).each_point(cell => {
+        invariant canvas.is_faithful(job)
+
         if canvas.grid.marks.at(cell) == :hole { canvas.paint(cell, job) }
       })
     }
@@ -53,9 +67,13 @@ pub fn Canvas.enlarged<T: Owned + Copy>(
   coarse: Field,
   random: fn() -> u64,
 ) -> Canvas<T> {
+  claim result.is_finished(job)
+
   var canvas = Canvas.blank(job)
   sources = job.matcher.sources
   for corner in job.holes.windows {
+    invariant canvas.field.uses_only(sources)
+
     source = match suggested_source(corner, coarse) {
       some(suggested) if sources.has(suggested) => suggested
       else => sources.pick(random)
@@ -71,7 +89,12 @@ pub fn Canvas.enlarged<T: Owned + Copy>(
 // Takes turns at matching the windows to the cells, and voting on the cells by the matches. That
 // mends the seams where fronts met. The costs have to be up to date, and are left so.
 pub fn Canvas.refine<T: Owned + Copy>(edit self, job: Job<T>, random: fn() -> u64) {
+  proved require @is_finished(job)
+  claim @is_finished(job)
+
   for round in 0..job.effort.rounds {
+    invariant @is_finished(job)
+
     @field.pass(job.holes.windows, Direction.of_pass(round), job.matcher.with_target(@grid), random)
     @repaint(job)
   }
@@ -79,6 +102,12 @@ pub fn Canvas.refine<T: Owned + Copy>(edit self, job: Job<T>, random: fn() -> u6
 
 // Gives a cell the value that its windows vote for.
 fn Canvas.paint<T: Owned + Copy>(edit self, cell: Point, job: Job<T>) {
+  proved require @is_faithful(job) and job.matcher.target.mark_at(cell) == :hole
+  claim @is_faithful(job) and @grid.mark_at(cell) == :known
+  claim every other: Point {
+    other == cell or @grid.mark_at(other) == (old @grid).mark_at(other)
+  }
+
   origin = vote(cell, @field, job.matcher) else panic("no matched window covers a hole")
   @grid.put(cell, job.matcher.source.values.at(origin))
   @origins.set(cell, origin)
@@ -86,10 +115,52 @@ fn Canvas.paint<T: Owned + Copy>(edit self, cell: Point, job: Job<T>) {
 
 // Votes on every hole, and brings the matches' costs up to date with the cells.
 fn Canvas.repaint<T: Owned + Copy>(edit self, job: Job<T>) {
-  for cell in job.holes.cells { @paint(cell, job) }
+  proved require @is_faithful(job)
+  claim @is_finished(job)
+
+  for done, cell in job.holes.cells {
+    invariant @is_faithful(job)
+      and every i in 0..done { @grid.mark_at(job.holes.cells[i]) == :known }
+
+    @paint(cell, job)
+  }
+
   matcher = job.matcher.with_target(@grid)
   for corner in job.holes.windows {
+    invariant @field.uses_only(matcher.sources)
+
     current = @field.get(corner) else panic("a window that touches a hole has no match")
     @field.assign(corner, current.source, matcher)
+  }
+}
+
+// Every match is to a source, and every cell is either as it was given or a recorded copy.
+spec fn Canvas.is_faithful(self, job: Job<T>) -> Bool {
+  @field.uses_only(job.matcher.sources)
+    and is_copied(@grid, @origins, job.matcher.target, job.matcher.source)
+}
+
+pub spec fn Canvas.is_finished(self, job: Job<T>) -> Bool {
+  @is_faithful(job) and every cell: Point { @grid.mark_at(cell) != :hole }
+}
+
+// A cell that has an origin was a hole, and now has the value of that known cell of the source. Any
+// other cell is as it was in the target.
+spec fn is_copied<T: Owned>(
+  grid: Grid<T>,
+  origins: Plane<Point?>,
+  target: Grid<T>,
+  source: Grid<T>,
+) -> Bool {
+  grid.area() == target.area() and every cell: Point {
+    if origins.area.has(cell) and origins.at(cell) is some(origin) {
+      target.mark_at(cell) == :hole
+        and source.mark_at(origin) == :known
+        and grid.mark_at(cell) == :known
+        and identical(grid.values.at(cell), source.values.at(origin))
+    } else {
+      grid.mark_at(cell) == target.mark_at(cell)
+        and if grid.area().has(cell) { identical(grid.values.at(cell), target.values.at(cell)) }
+    }
   }
 }

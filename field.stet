@@ -4,7 +4,7 @@ import ./grid { Side }
 import ./matcher { Distance, Matcher }
 import ./plane { Plane }
 import ./regions { Region, regions_of }
-import ./sources { below }
+import ./sources { Sources, below }
 
 // `source` is the top left corner of the source window. `cost` is the sum of the distances from the
 // window's cells, apart from its holes, to the source's.
@@ -158,6 +158,12 @@ fn better<T: Owned>(
 
 internal spec fn has_true_cost<T: Owned>(corner: Point, found: Match, matcher: Matcher<T>) -> Bool {
   identical(found.cost, matcher.exact_cost(corner, found.source))
+}
+
+internal spec fn Field.uses_only(self, sources: Sources) -> Bool {
+  @window == sources.window and every corner: Point {
+    if @get(corner) is some(found) { sources.has(found.source) }
+  }
 }
 
 // A window keeps its match, or gets one that's allowed, truly measured and no worse.

@@ -8,6 +8,7 @@ import ./matcher { Distance }
 import ./plane { Plane }
 import ./problem { Problem }
 import ./scales { halved }
+import ./sources { is_clear }
 
 pub type Filled<T: Owned> {
   // It has no holes. The cells that were filled are now known, and forbidden ones still forbidden.
@@ -22,6 +23,26 @@ pub fn Filled.origin(self, cell: Point) -> Point? {
   if @origins.area.has(cell) { @origins.at(cell) } else { none }
 }
 
+// What a fill promises, in terms of the methods that a user reads it by.
+internal spec fn Filled.is_fill_of(self, target: Grid<T>, source: Grid<T>, window: Int) -> Bool {
+  @grid.area() == target.area()
+    and (every cell: Point {
+      if target.mark_at(cell) == :hole {
+        @origin(cell) is some(origin)
+          and source.mark_at(origin) == :known
+          and @grid.mark_at(cell) == :known
+          and identical(@grid.get(cell), source.get(origin))
+      } else {
+        @origin(cell) is none
+          and @grid.mark_at(cell) == target.mark_at(cell)
+          and identical(@grid.get(cell), target.get(cell))
+      }
+    })
+    and every corner: Point {
+      if @field.get(corner) is some(found) { is_clear(source.marks, found.source, window) }
+    }
+}
+
 internal fn Filled.of<T: Owned + Copy>(
   target: Grid<T>,
   source: Grid<T>,
@@ -30,6 +51,8 @@ internal fn Filled.of<T: Owned + Copy>(
   window: Side,
   effort: Effort,
 ) -> Filled<T> fails Problem {
+  claim if succeeds { result.is_fill_of(target, source, window) }
+
   if not target.has_holes() { return Filled.unchanged(target, window) }
   job = Job.new(target, source, distance, window, effort)
   Canvas { grid, origins, field } = best_canvas(job, coarse_field(job, random), random)
@@ -45,6 +68,8 @@ fn Filled.unchanged<T: Owned + Copy>(grid: Grid<T>, window: Side) -> Filled<T> {
 // a deep one. Enlarging a coarse fill keeps the large shapes, but halving may drop a line. Neither
 // wins on every grid, so both are tried, and the one whose windows match better is kept.
 fn best_canvas<T: Owned + Copy>(job: Job<T>, coarse: Field?, random: fn() -> u64) -> Canvas<T> {
+  claim result.is_finished(job)
+
   var grown = Canvas.grown(job, random)
   grown.refine(job, random)
   var enlarged = Canvas.enlarged(job, coarse else return grown, random)

@@ -87,16 +87,25 @@ internal fn Point.steps_to(self, other: Point) -> Int {
 pub fn Rect.points(self) -> List<Point> {
   claim every point: Point { result.has(point) == @has(point) }
 
+  @points_where(_ => true)
+}
+
+internal fn Rect.points_where(self, test: fn(Point) -> Bool) -> List<Point> {
+  claim every point: Point { result.has(point) == (@has(point) and test(point)) }
+
   var points = List<Point>()
   for y in @top..@bottom {
-    invariant every point: Point { points.has(point) == (@has(point) and point.y < y) }
+    invariant every point: Point {
+      points.has(point) == (@has(point) and point.y < y and test(point))
+    }
 
     for x in @left..@right {
       invariant every point: Point {
-        points.has(point) == (@has(point) and (point.y < y or (point.y == y and point.x < x)))
+        points.has(point)
+          == (@has(point) and (point.y < y or (point.y == y and point.x < x)) and test(point))
       }
 
-      points.push(Point { x, y })
+      if test(Point { x, y }) { points.push(Point { x, y }) }
     }
   }
 

@@ -16,17 +16,23 @@ pub data Holes {
 
 // Returns none if there are no holes. The window has to fit in the grid.
 pub fn Holes.of(marks: Plane<Mark>, window: Side) -> Holes? {
-  var cells = List<Point>()
-  marks.area.each_point(cell => if marks.at(cell) == :hole { cells.push(cell) })
+  claim if result is some(holes) { are_holes_of(holes.cells, marks) }
+
+  cells = marks.area.points_where(cell => marks.at(cell) == :hole)
   var bounds = window_at(try cells.first(), 1)
   for cell in cells { bounds = bounds.spanning(window_at(cell, 1)) }
 
   // The margin is one cell more than the windows need, so that a window of 1 has a rim too.
   area = bounds.grown(window).overlap(marks.area)
   is_whole = windows_where_all(marks, area, window, mark => mark != :hole)
-  var windows = List<Point>()
-  is_whole.area.each_point(corner => if not is_whole.at(corner) { windows.push(corner) })
+  windows = is_whole.area.points_where(corner => not is_whole.at(corner))
   Holes { area, cells, windows, layers: layers_of(windows, window, depths_of(marks, area, cells)) }
+}
+
+pub spec fn are_holes_of(cells: [Point], marks: Plane<Mark>) -> Bool {
+  every cell: Point {
+    cells.has(cell) == (marks.area.has(cell) and marks.at(cell) == :hole)
+  }
 }
 
 fn layers_of(windows: [Point], window: Side, depths: Plane<Int>) -> List<List<Point>> {

@@ -1,6 +1,6 @@
 // All that stays the same while one grid's holes are filled.
 import ./grid { Grid, Side }
-import ./holes { Holes }
+import ./holes { Holes, are_holes_of }
 import ./matcher { Distance, Matcher }
 import ./problem { Problem }
 
@@ -8,7 +8,12 @@ import ./problem { Problem }
 pub data Effort { passes: Size, rounds: Size }
 
 // The matcher's target is the grid as it was given, with its holes.
-pub data Job<T: Owned> { matcher: Matcher<T>, holes: Holes, effort: Effort }
+pub type Job<T: Owned> {
+  pub readonly matcher: Matcher<T>,
+  pub readonly holes: Holes,
+  pub readonly effort: Effort,
+}
+  claim are_holes_of(@holes.cells, @matcher.target.marks)
 
 // The target has to have a hole.
 pub fn Job.new(
@@ -18,6 +23,12 @@ pub fn Job.new(
   window: Side,
   effort: Effort,
 ) -> Job<T> fails Problem {
+  claim if succeeds {
+    identical(result.matcher.target, target)
+      and identical(result.matcher.source, source)
+      and result.matcher.sources.window == window
+  }
+
   matcher = Matcher.new(target, source, distance, window, 0)
   holes = Holes.of(target.marks, window) else panic("there's nothing to fill")
   Job { matcher, holes, effort }

@@ -83,6 +83,8 @@ pub fn fill<T: Owned + Copy>(
   passes: Size = 6,
   rounds: Size = 8,
 ) -> Filled<T> fails Problem {
+  claim if succeeds { result.is_fill_of(grid, grid, window) }
+
   Filled.of(grid, grid, distance, random, window, Effort { passes, rounds })
 }
 
@@ -96,5 +98,7 @@ pub fn fill_from<T: Owned + Copy>(
   passes: Size = 6,
   rounds: Size = 8,
 ) -> Filled<T> fails Problem {
+  claim if succeeds { result.is_fill_of(target, source, window) }
+
   Filled.of(target, source, distance, random, window, Effort { passes, rounds })
 }

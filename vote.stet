@@ -4,7 +4,7 @@
 // and a filled value has to be a copy. So the winner is the proposal that's nearest to all the
 // others.
 import ./field { Field }
-import ./geometry { Point }
+import ./geometry { Point, is_in_window }
 import ./matcher { Matcher }
 
 // A source cell, and how many windows propose it.
@@ -12,6 +12,10 @@ type Proposal { origin: Point, votes: Int }
 
 // Returns the source cell to copy, or none if no matched window covers the cell.
 pub fn vote<T: Owned>(cell: Point, field: Field, matcher: Matcher<T>) -> Point? {
+  claim if field.uses_only(matcher.sources) and result is some(origin) {
+    matcher.source.mark_at(origin) == :known
+  }
+
   proposals = proposals_for(cell, field)
   if proposals.size == 1 { return proposals[0].origin }
   values = matcher.source.values
@@ -30,9 +34,15 @@ pub fn vote<T: Owned>(cell: Point, field: Field, matcher: Matcher<T>) -> Point? 
 
 // Neighbors mostly move together, so there are far fewer proposals than windows.
 fn proposals_for(cell: Point, field: Field) -> List<Proposal> {
+  claim are_proposed(result, cell, field)
+
   var proposals = List<Proposal>()
-  for y in cell.y - field.window + 1..=cell.y {
-    for x in cell.x - field.window + 1..=cell.x {
+  for y in cell.y - field.window + 1..cell.y + 1 {
+    invariant are_proposed(proposals, cell, field)
+
+    for x in cell.x - field.window + 1..cell.x + 1 {
+      invariant are_proposed(proposals, cell, field)
+
       origin = cell.plus(field.offset(Point { x, y }) else continue)
       match proposals.find_last_where(proposal => proposal.origin == origin) {
         some(at) => proposals[at].votes += 1
@@ -42,4 +52,16 @@ fn proposals_for(cell: Point, field: Field) -> List<Proposal> {
   }
 
   proposals
+}
+
+// Whether each origin is where the match of some window that covers the cell puts it.
+spec fn are_proposed(proposals: [Proposal], cell: Point, field: Field) -> Bool {
+  every proposal in proposals {
+    any corner: Point {
+      is_in_window(cell, corner, field.window)
+        and field.get(corner) is some(found)
+        and proposal.origin.x - found.source.x == cell.x - corner.x
+        and proposal.origin.y - found.source.y == cell.y - corner.y
+    }
+  }
 }
