@@ -77,8 +77,7 @@ fn best_canvas<T: Owned + Copy>(job: Job<T>, coarse: Field?, random: fn() -> u64
   if enlarged.field.total_cost() < grown.field.total_cost() { enlarged } else { grown }
 }
 
-// The matches that fill the halved grids, or none if those would be no help. Each call halves
-// the grids, so the recursion stays shallow.
+// The matches that fill the halved grids, or none if those would be no help.
 fn coarse_field<T: Owned + Copy>(job: Job<T>, random: fn() -> u64) -> Field? {
   window = job.matcher.sources.window
   if job.holes.layers.size <= window / 2 + 1 { return none }
@@ -86,5 +85,7 @@ fn coarse_field<T: Owned + Copy>(job: Job<T>, random: fn() -> u64) -> Field? {
 
   // Halved grids may have no room for a window. The fill then goes on without them.
   coarse = Job.new(target, source, job.matcher.distance, window, job.effort) catch _ { return none }
+
+  // allow(may-not-terminate): each call halves the grids, and a grid of one cell has one layer.
   best_canvas(coarse, coarse_field(coarse, random), random).field
 }

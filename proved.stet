@@ -1,0 +1,54 @@
+// This file is only here for its proofs, and the package's users can't import it.
+//
+// A function that takes a closure is proved for the closures that it's given. These functions give
+// it one that can return any numbers at all, so that no proof leans on a good generator.
+import ./patchmatch { Distance, Filled, Grid, Search, Side }
+
+pub fn match_within(
+  grid: Grid<Int>,
+  take distance: fn(Int, Int) -> Distance,
+  edit draws: List<u64>,
+  window: Side,
+  passes: Size,
+  min_shift: Side?,
+) -> Search<Int> {
+  patchmatch.match_within(grid, distance, () => draws.pop() else 0, window, passes, min_shift)
+}
+
+pub fn match_between(
+  target: Grid<Int>,
+  source: Grid<Int>,
+  take distance: fn(Int, Int) -> Distance,
+  edit draws: List<u64>,
+  window: Side,
+  passes: Size,
+) -> Search<Int> {
+  patchmatch.match_between(target, source, distance, () => draws.pop() else 0, window, passes)
+}
+
+pub fn improve(edit search: Search<Int>, edit draws: List<u64>, passes: Size) {
+  search.improve(() => draws.pop() else 0, passes)
+}
+
+pub fn fill(
+  grid: Grid<Int>,
+  take distance: fn(Int, Int) -> Distance,
+  edit draws: List<u64>,
+  window: Side,
+  passes: Size,
+  rounds: Size,
+) -> Filled<Int> {
+  patchmatch.fill(grid, distance, () => draws.pop() else 0, window, passes, rounds)
+}
+
+pub fn fill_from(
+  target: Grid<Int>,
+  source: Grid<Int>,
+  take distance: fn(Int, Int) -> Distance,
+  edit draws: List<u64>,
+  window: Side,
+  passes: Size,
+  rounds: Size,
+) -> Filled<Int> {
+  patchmatch.fill_from(target, source, distance, () => draws.pop() else 0, window, passes, rounds)
+}
