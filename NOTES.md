@@ -18,3 +18,17 @@
    origin, which is neither a hole nor forbidden.
 6. Whatever was lying in a hole has no effect on the answer.
 7. Each matched window is in exactly one region, with the neighbors that moved as it did.
+
+## Other rules that a user would notice
+- A grid has at least one cell, and its cells have to make its width times its height.
+- A rectangle that's erased or forbidden may hang over the grid's edge. Forbidding a hole leaves it
+  a hole.
+- A window that's all holes has nothing to compare, so a search gives it any source, at a cost of 0.
+- When two matches tie, a window takes the offset of a neighbor that the pass has already visited.
+  So a match may move in a pass without getting better, and flat ground forms large regions.
+- A region's bounds cover its windows' cells, so the bounds of two regions may overlap. Regions of
+  one size are in the order of their first windows, a row at a time.
+- Filling a grid that has no holes returns it as it is, with an empty field, whatever the window.
+- A fill never copies from a cell that it filled. In its result those cells are known, so a second
+  fill may copy them, and forbidden cells are still forbidden.
+- A fill changes its grid between passes, so rule 1 doesn't apply from one of its rounds to the next.
