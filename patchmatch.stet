@@ -48,6 +48,8 @@ pub fn match_within<T: Owned>(
     result.is_search_of(grid, grid, window, min_shift else window)
   }
 
+  claim if succeeds { identical(result.distance(), old distance) }
+
   var found = Search.guess(grid, grid, distance, random, window, min_shift else window)
   found.improve(random, passes)
   found
@@ -63,6 +65,7 @@ pub fn match_between<T: Owned>(
   passes: Size = 6,
 ) -> Search<T> fails Problem {
   claim if succeeds { result.is_search_of(target, source, window, 0) }
+  claim if succeeds { identical(result.distance(), old distance) }
 
   var found = Search.guess(target, source, distance, random, window, 0)
   found.improve(random, passes)

@@ -31,6 +31,7 @@ internal fn Search.guess(
   min_shift: Int,
 ) -> Search<T> fails Problem {
   claim if succeeds { result.is_search_of(target, source, window, min_shift) }
+  claim if succeeds { identical(result.distance(), old distance) }
 
   matcher = Matcher.new(target, source, distance, window, min_shift)
   area = target.area().corners(window)
@@ -74,6 +75,8 @@ pub fn Search.improve(edit self, random: fn() -> u64, passes: Size = 1) {
     @passes_made += 1
   }
 }
+
+internal spec fn Search.distance(self) -> fn(T, T) -> Distance { @matcher.distance }
 
 // Whether this is a search of these grids, in which exactly the target's windows have matches, and
 // each source is clear and far enough away.
