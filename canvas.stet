@@ -34,24 +34,16 @@ pub fn Canvas.grown<T: Owned + Copy>(job: Job<T>, random: fn() -> u64) -> Canvas
 
     matcher = job.matcher.with_target(canvas.grid)
     for corner in layer {
-      invariant canvas.field.uses_only(matcher.sources)
-
       canvas.field.assign(corner, matcher.sources.pick(random), matcher)
     }
 
     passes = if depth == 0 { rim_factor * job.effort.passes } else { job.effort.passes }
     for pass in 0..passes {
-      invariant canvas.field.uses_only(matcher.sources)
-
       canvas.field.pass(layer, Direction.of_pass(pass), matcher, random)
     }
 
     for corner in layer {
-      invariant canvas.is_faithful(job)
-
       window_at(corner, canvas.field.window).each_point(cell => {
-        invariant canvas.is_faithful(job)
-
         if canvas.grid.marks.at(cell) == :hole { canvas.paint(cell, job) }
       })
     }
@@ -93,8 +85,6 @@ pub fn Canvas.refine<T: Owned + Copy>(edit self, job: Job<T>, random: fn() -> u6
   claim @is_finished(job)
 
   for round in 0..job.effort.rounds {
-    invariant @is_finished(job)
-
     @field.pass(job.holes.windows, Direction.of_pass(round), job.matcher.with_target(@grid), random)
     @repaint(job)
   }
@@ -127,8 +117,6 @@ fn Canvas.repaint<T: Owned + Copy>(edit self, job: Job<T>) {
 
   matcher = job.matcher.with_target(@grid)
   for corner in job.holes.windows {
-    invariant @field.uses_only(matcher.sources)
-
     current = @field.get(corner) else panic("a window that touches a hole has no match")
     @field.assign(corner, current.source, matcher)
   }

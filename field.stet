@@ -79,6 +79,7 @@ internal fn Field.pass<T: Owned>(
   claim @is_step_from(old self, matcher)
 
   for i in 0..corners.size {
+    // Each step replaces one match by one that's no worse, and such steps add up to one.
     invariant @is_step_from(old self, matcher)
 
     corner = corners[if direction == :forward { i } else { corners.size - 1 - i }]
@@ -102,8 +103,6 @@ fn Field.best_of_neighbors<T: Owned>(
   ahead = if direction == :forward { 1 } else { -1 }
   var best = current
   for (x, y) in [(ahead, 0), (0, ahead), (-ahead, 0), (0, -ahead)] {
-    invariant may_replace(corner, best, current, matcher)
-
     step = Point { x, y }
     neighbor = @get(corner.plus(step)) else continue
     best = better(corner, best, neighbor.source.minus(step), matcher, wins_tie: x + y != ahead)
@@ -127,8 +126,6 @@ fn best_of_random<T: Owned>(
   var best = better(corner, current, matcher.sources.pick(random), matcher)
   var radius = max(area.width(), area.height()) / 2
   while radius >= 1 {
-    invariant may_replace(corner, best, current, matcher)
-
     near = window_at(best.source, 1).grown(radius).overlap(area)
     x = near.left + below(near.width(), random)
     y = near.top + below(near.height(), random)

@@ -95,10 +95,6 @@ internal fn Rect.points_where(self, test: fn(Point) -> Bool) -> List<Point> {
 
   var points = List<Point>()
   for y in @top..@bottom {
-    invariant every point: Point {
-      points.has(point) == (@has(point) and point.y < y and test(point))
-    }
-
     for x in @left..@right {
       invariant every point: Point {
         points.has(point)

@@ -38,7 +38,6 @@ internal fn Search.guess(
   var field = Field.unmatched(area, window)
   corners = area.points()
   for done, corner in corners {
-    invariant field.window == window and field.area() == area
     invariant every i in 0..done { field.get(corners[i]) is not none }
     invariant every at: Point {
       if field.get(at) is some(found) {

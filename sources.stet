@@ -63,16 +63,8 @@ fn runs_of(is_source: Plane<Bool>) -> List<Run> {
 
     var x = area.left
     while x < area.right {
-      invariant are_runs_of(runs, is_source) and x >= area.left
-
       start = Point { x, y }
-      while x < area.right and is_source.at(Point { x, y }) {
-        invariant x >= start.x and every cell: Point {
-          if cell.y == y and start.x <= cell.x < x { area.has(cell) and is_source.at(cell) }
-        }
-
-        x += 1
-      }
+      while x < area.right and is_source.at(Point { x, y }) { x += 1 }
 
       if x > start.x {
         runs.push(Run { start, length: x - start.x, rank: count_in(runs) })
@@ -149,18 +141,11 @@ pub fn windows_where_all(
 
   var passes = Plane.filled(area.corners(window), false)
 
-  // For each column, how many rows in a row have had a window's width of passing marks end there.
+  // For each column, the height of the stack of passing marks, a window wide, that ends there.
   var heights = List.filled(area.width(), 0)
   for y in area.top..area.bottom {
-    invariant passes.area == area.corners(window) and heights.size == area.width()
-    invariant only_passing_windows(passes, marks, window, test)
-    invariant every i, height in heights {
-      all_pass(marks, area.left + i + 1, y, window, height, test)
-    }
-
     var width = 0
     for x in area.left..area.right {
-      invariant passes.area == area.corners(window) and heights.size == area.width()
       invariant only_passing_windows(passes, marks, window, test)
       invariant all_pass(marks, x, y + 1, width, 1, test)
       invariant every i, height in heights {
@@ -176,7 +161,6 @@ pub fn windows_where_all(
 
       width = if test(marks.at(Point { x, y })) { width + 1 } else { 0 }
       height = if width >= window { heights[x - area.left] + 1 } else { 0 }
-      prove all_pass(marks, x + 1, y + 1, window, height, test)
       heights[x - area.left] = height
       if height >= window {
         passes.set(Point { x: x - window + 1, y: y - window + 1 }, true)

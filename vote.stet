@@ -41,8 +41,6 @@ fn proposals_for(cell: Point, field: Field) -> List<Proposal> {
     invariant are_proposed(proposals, cell, field)
 
     for x in cell.x - field.window + 1..cell.x + 1 {
-      invariant are_proposed(proposals, cell, field)
-
       origin = cell.plus(field.offset(Point { x, y }) else continue)
       match proposals.find_last_where(proposal => proposal.origin == origin) {
         some(at) => proposals[at].votes += 1
