@@ -73,6 +73,11 @@ internal spec fn is_in_window(cell: Point, corner: Point, side: Int) -> Bool {
   corner.x <= cell.x < corner.x + side and corner.y <= cell.y < corner.y + side
 }
 
+// Whether a walk that goes a row at a time reaches a cell before it reaches (x, y).
+internal spec fn comes_before(cell: Point, x: Int, y: Int) -> Bool {
+  cell.y < y or (cell.y == y and cell.x < x)
+}
+
 // Whether two points are at least `steps` apart, across or down.
 internal spec fn is_apart(a: Point, b: Point, steps: Int) -> Bool {
   a.x - b.x >= steps or b.x - a.x >= steps or a.y - b.y >= steps or b.y - a.y >= steps
@@ -97,8 +102,7 @@ internal fn Rect.points_where(self, test: fn(Point) -> Bool) -> List<Point> {
   for y in @top..@bottom {
     for x in @left..@right {
       invariant every point: Point {
-        points.has(point)
-          == (@has(point) and (point.y < y or (point.y == y and point.x < x)) and test(point))
+        points.has(point) == (@has(point) and comes_before(point, x, y) and test(point))
       }
 
       if test(Point { x, y }) { points.push(Point { x, y }) }

@@ -1,8 +1,17 @@
 // This file is only here for its proofs, and the package's users can't import it.
 //
 // A function that takes a closure is proved for the closures that it's given. These functions give
-// it one that can return any numbers at all, so that no proof leans on a good generator.
-import ./patchmatch { Distance, Filled, Grid, Search, Side }
+// it one that can return anything at all, so that no proof leans on a good generator or a plain
+// test.
+import ./patchmatch { Distance, Filled, Grid, Point, Search, Side }
+
+pub fn erase_where(edit grid: Grid<Int>, chosen: [(Point, Int)]) {
+  grid.erase_where((cell, value) => chosen.has((cell, value)))
+}
+
+pub fn forbid_where(edit grid: Grid<Int>, chosen: [(Point, Int)]) {
+  grid.forbid_where((cell, value) => chosen.has((cell, value)))
+}
 
 pub fn match_within(
   grid: Grid<Int>,
