@@ -1,0 +1,73 @@
+import ./field { Match }
+import ./geometry { Rect, window_at }
+import ./grid { Grid }
+import ./matcher { Distance }
+
+const middle = Point { x: 2, y: 2 }
+
+// It isn't symmetric, so that a test notices if the two cells are swapped.
+fn gap(cell: Int, source: Int) -> Distance {
+  F64(if cell > source { cell - source } else { 2 * (source - cell) })
+}
+
+// The nine windows of 3 by 3 that cover the middle cell propose these values, a row at a time. A
+// value is its cell's column in the source.
+fn winner_of(proposed: [Int], take distance: fn(Int, Int) -> Distance) -> Int? {
+  source = Grid.filled_by(20, 5, at => at.x)
+  var field = Field.unmatched(Rect.sized(0, 0, 3, 3), 3)
+  for i, value in proposed {
+    corner = Point { x: i % 3, y: i / 3 }
+    field.matches.set(corner, Match {
+      source: Point { ..corner, x: corner.x + value - 2 },
+      cost: 0.0,
+    })
+  }
+
+  (try vote(middle, field, Matcher.new(source, source, distance, 3, 0))).x
+}
+
+fn apart(a: Int, b: Int) -> Distance { F64((a - b).abs()) }
+
+fn mismatch(a: Int, b: Int) -> Distance {
+  if a == b { 0.0 } else { 1.0 }
+}
+
+test "among heights, the one in the middle wins" { expect winner_of([2, 17, 9, 8, 3], apart) == 8 }
+
+test "among tiles, the one that the most windows propose wins" {
+  expect winner_of([2, 3, 3, 17, 4, 17, 5, 17, 6], mismatch) == 17
+}
+
+test "there's no winner if no window is matched" { expect winner_of([], apart) is none }
+
+type Spot = Int where 0 <= it <= 2
+type Window = Int where 1 <= it <= 3
+
+// Each window has one of a few offsets, so that several often propose the same cell.
+test "the winner is proposed, and no other proposal is nearer to what all the windows propose" (
+  values: [u8; 7],
+  choices: [Spot?; 25],
+  window: Window,
+) {
+  source = Grid.filled_by(9, 9, at => Int(values[(at.x + 3 * at.y) % 7]))
+  offsets = [Point { x: 0, y: 2 }, Point { x: 1, y: 0 }, Point { x: 2, y: 1 }]
+  var field = Field.unmatched(Rect.sized(0, 0, 5, 5), window)
+  for i, corner in field.area().points() {
+    offset = offsets[choices[i] else continue]
+    field.matches.set(corner, Match { source: corner.plus(offset), cost: 0.0 })
+  }
+
+  matcher = Matcher.new(source, source, gap, window, 0)
+  for cell in field.area().points() {
+    covering = field.area().points().filter(corner => window_at(corner, window).has(cell))
+    origins = covering.filter_map(corner => field.offset(corner)).map(offset => cell.plus(offset))
+    proposed = origins.map(origin => source.values.at(origin))
+    totals = proposed.map(value => proposed.sum(other => gap(value, other)))
+    winner = vote(cell, field, matcher) else {
+      expect origins.is_empty()
+      continue
+    }
+
+    expect origins.find(winner) is some(at) and totals[at] == totals.min()
+  }
+}
