@@ -29,6 +29,8 @@
 - A region's bounds cover its windows' cells, so the bounds of two regions may overlap. Regions of
   one size are in the order of their first windows, a row at a time.
 - Filling a grid that has no holes returns it as it is, with an empty field, whatever the window.
+- A hole gets the value that's nearest to all that its windows' matches propose. If some distances
+  are infinite, it gets the one that's infinitely far from the fewest, and then nearest to the rest.
 - A fill never copies from a cell that it filled. In its result those cells are known, so a second
   fill may copy them, and forbidden cells are still forbidden.
 - A fill changes its grid between passes, so rule 1 doesn't apply from one of its rounds to the next.

@@ -18,18 +18,21 @@ pub fn vote<T: Owned>(cell: Point, field: Field, matcher: Matcher<T>) -> Point? 
 
   proposals = proposals_for(cell, field)
   if proposals.size == 1 { return proposals[0].origin }
+  (try proposals.min_by(candidate => remoteness(candidate.origin, proposals, matcher))).origin
+}
+
+// How many windows propose a value that's infinitely far from this cell's, and the sum of the
+// distances to the rest. In a single sum, one such window could make every proposal tie.
+fn remoteness<T: Owned>(origin: Point, proposals: [Proposal], matcher: Matcher<T>) -> (Int, F64) {
   values = matcher.source.values
-  winner = try proposals.min_by(candidate => {
-    value = values.at(candidate.origin)
-    var total = 0.0
-    for other in proposals {
-      total += F64(other.votes) * matcher.distance(value, values.at(other.origin))
-    }
+  value = values.at(origin)
+  var opposed = 0, total = 0.0
+  for other in proposals {
+    distance = matcher.distance(value, values.at(other.origin))
+    if distance.is_finite() { total += F64(other.votes) * distance } else { opposed += other.votes }
+  }
 
-    total
-  })
-
-  winner.origin
+  (opposed, total)
 }
 
 // Neighbors mostly move together, so there are far fewer proposals than windows.

@@ -71,3 +71,17 @@ test "the winner is proposed, and no other proposal is nearer to what all the wi
     expect origins.find(winner) is some(at) and totals[at] == totals.min()
   }
 }
+
+fn same_or_never(a: Int, b: Int) -> Distance {
+  if a == b { 0.0 } else { F64.infinity() }
+}
+
+// Values more than 5 apart can't stand in for each other.
+fn near_or_never(a: Int, b: Int) -> Distance {
+  if (a - b).abs() <= 5 { apart(a, b) } else { F64.infinity() }
+}
+
+test "one window that's infinitely far from the rest doesn't outvote them" {
+  expect winner_of([2, 9, 9, 9, 9, 9, 9, 9, 9], same_or_never) == 9
+  expect winner_of([2, 13, 10, 11, 9, 12], near_or_never) == 11
+}
