@@ -8,7 +8,7 @@ import ./matcher { Distance }
 import ./plane { Plane }
 import ./problem { Problem }
 import ./scales { halved }
-import ./sources { is_clear }
+import ./sources { has_clear_window, is_clear }
 
 pub type Filled<T: Owned> {
   // It has no holes. The cells that were filled are now known, and forbidden ones still forbidden.
@@ -21,6 +21,14 @@ pub type Filled<T: Owned> {
 // The source cell that a hole's value was copied from, or none if the cell wasn't a hole.
 pub fn Filled.origin(self, cell: Point) -> Point? {
   if @origins.area.has(cell) { @origins.at(cell) } else { none }
+}
+
+// Whether there's nothing to fill, or else room for a window and a source for it.
+internal spec fn can_fill<T: Owned>(target: Grid<T>, source: Grid<T>, window: Int) -> Bool {
+  (every cell: Point { target.mark_at(cell) != :hole })
+    or (window <= target.width()
+      and window <= target.height()
+      and has_clear_window(source.marks, window))
 }
 
 // What a fill promises, in terms of the methods that a user reads it by.
@@ -51,6 +59,7 @@ internal fn Filled.of<T: Owned + Copy>(
   window: Side,
   effort: Effort,
 ) -> Filled<T> fails Problem {
+  claim succeeds == can_fill(target, source, window)
   claim if succeeds { result.is_fill_of(target, source, window) }
 
   if not target.has_holes() { return Filled.unchanged(target, window) }

@@ -74,7 +74,15 @@ pub fn Grid.get(self, point: Point) -> read T? {
 // Returns none for a point outside the grid.
 pub fn Grid.mark_at(self, point: Point) -> Mark? { try @marks.get(point) }
 
-pub fn Grid.has_holes(self) -> Bool { @marks.items.has(:hole) }
+pub fn Grid.has_holes(self) -> Bool {
+  claim result == any cell: Point { @mark_at(cell) == :hole }
+
+  prove if @marks.items.find(:hole) is some(i) {
+    @mark_at(Point { x: i % @width(), y: i / @width() }) == :hole
+  }
+
+  @marks.items.has(:hole)
+}
 
 // Stores a value in a cell, which is then known.
 internal fn Grid.put(edit self, point: Point, take value: T) {

@@ -3,6 +3,7 @@ import ./grid { Grid, Side }
 import ./holes { Holes, are_holes_of }
 import ./matcher { Distance, Matcher }
 import ./problem { Problem }
+import ./sources { has_clear_window }
 
 // How many passes each layer gets as a hole is closed, and how many rounds of refining follow.
 pub data Effort { passes: Size, rounds: Size }
@@ -23,6 +24,10 @@ pub fn Job.new(
   window: Side,
   effort: Effort,
 ) -> Job<T> fails Problem {
+  claim succeeds
+    == (window <= target.width()
+      and window <= target.height()
+      and has_clear_window(source.marks, window))
   claim if succeeds {
     identical(result.matcher.target, target)
       and identical(result.matcher.source, source)

@@ -2,7 +2,7 @@
 import ./geometry { Point, is_apart }
 import ./grid { Grid, Side }
 import ./problem { Problem }
-import ./sources { Sources, is_clear }
+import ./sources { Sources, has_clear_window, is_clear }
 
 // How unlike two cells or two windows are. It can be infinite, but not negative or NaN, since the
 // search stops adding up a window as soon as the sum is too high.
@@ -17,7 +17,7 @@ pub type Matcher<T: Owned> {
   pub readonly min_shift: Int,
 }
   claim every corner: Point {
-    if @sources.has(corner) { is_clear(@source.marks, corner, @sources.window) }
+    @sources.has(corner) == is_clear(@source.marks, corner, @sources.window)
   }
 
 pub fn Matcher.new(
@@ -27,6 +27,10 @@ pub fn Matcher.new(
   window: Side,
   min_shift: Int,
 ) -> Matcher<T> fails Problem {
+  claim succeeds
+    == (window <= target.width()
+      and window <= target.height()
+      and has_clear_window(source.marks, window))
   claim if succeeds {
     identical(result.target, target)
       and identical(result.source, source)

@@ -44,6 +44,7 @@ pub fn match_within<T: Owned>(
   passes: Size = 6,
   min_shift: Side? = none,
 ) -> Search<T> fails Problem {
+  claim succeeds == search.can_match(grid, grid, window, min_shift else window)
   claim if succeeds {
     result.is_search_of(grid, grid, window, min_shift else window)
   }
@@ -64,6 +65,7 @@ pub fn match_between<T: Owned>(
   window: Side = 7,
   passes: Size = 6,
 ) -> Search<T> fails Problem {
+  claim succeeds == search.can_match(target, source, window, 0)
   claim if succeeds { result.is_search_of(target, source, window, 0) }
   claim if succeeds { identical(result.distance(), old distance) }
 
@@ -86,6 +88,7 @@ pub fn fill<T: Owned + Copy>(
   passes: Size = 6,
   rounds: Size = 8,
 ) -> Filled<T> fails Problem {
+  claim succeeds == filling.can_fill(grid, grid, window)
   claim if succeeds { result.is_fill_of(grid, grid, window) }
 
   Filled.of(grid, grid, distance, random, window, Effort { passes, rounds })
@@ -101,6 +104,7 @@ pub fn fill_from<T: Owned + Copy>(
   passes: Size = 6,
   rounds: Size = 8,
 ) -> Filled<T> fails Problem {
+  claim succeeds == filling.can_fill(target, source, window)
   claim if succeeds { result.is_fill_of(target, source, window) }
 
   Filled.of(target, source, distance, random, window, Effort { passes, rounds })

@@ -30,6 +30,7 @@ internal fn Search.guess(
   window: Side,
   min_shift: Int,
 ) -> Search<T> fails Problem {
+  claim succeeds == can_match(target, source, window, min_shift)
   claim if succeeds { result.is_search_of(target, source, window, min_shift) }
   claim if succeeds { identical(result.distance(), old distance) }
 
@@ -75,6 +76,22 @@ pub fn Search.improve(edit self, random: fn() -> u64, passes: Size = 1) {
   }
 }
 
+// Whether the target has a window, and each of its windows has a source that's far enough away.
+internal spec fn can_match<T: Owned>(
+  target: Grid<T>,
+  source: Grid<T>,
+  window: Int,
+  min_shift: Int,
+) -> Bool {
+  window <= target.width() and window <= target.height() and every corner: Point {
+    if 0 <= corner.x <= target.width() - window and 0 <= corner.y <= target.height() - window {
+      any from: Point {
+        is_clear(source.marks, from, window) and is_apart(from, corner, min_shift)
+      }
+    }
+  }
+}
+
 internal spec fn Search.distance(self) -> fn(T, T) -> Distance { @matcher.distance }
 
 // Whether this is a search of these grids, in which exactly the target's windows have matches, and
@@ -88,6 +105,7 @@ internal spec fn Search.is_search_of(
 ) -> Bool {
   identical(@matcher.target, target)
     and identical(@matcher.source, source)
+    and @matcher.min_shift == min_shift
     and @field.window == window
     and every corner: Point {
       is_inside =

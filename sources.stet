@@ -1,6 +1,6 @@
 // The windows of a grid that may be matched to: those whose cells are all known and not forbidden.
 // A window is named by its top left corner.
-import ./geometry { Point, Rect, is_apart, is_in_window }
+import ./geometry { Point, Rect, comes_before, is_apart, is_in_window }
 import ./grid { Mark, Side }
 import ./plane { Plane }
 
@@ -18,6 +18,12 @@ pub type Sources {
 }
   claim @runs.size > 0 and are_runs_of(@runs, @is_source)
   claim every corner in @outermost { @is_source.area.has(corner) and @is_source.at(corner) }
+  claim every corner: Point {
+    if @is_source.area.has(corner) and @is_source.at(corner) {
+      @outermost[0].x <= corner.x <= @outermost[1].x
+        and @outermost[2].y <= corner.y <= @outermost[3].y
+    }
+  }
 
 // Whether a window lies inside its grid, and touches no hole and no forbidden cell.
 pub spec fn is_clear(marks: Plane<Mark>, corner: Point, window: Int) -> Bool {
@@ -29,16 +35,18 @@ pub spec fn is_clear(marks: Plane<Mark>, corner: Point, window: Int) -> Bool {
     }
 }
 
+pub spec fn has_clear_window(marks: Plane<Mark>, window: Int) -> Bool {
+  any corner: Point { is_clear(marks, corner, window) }
+}
+
 // Returns none if the grid has no window that could be a source.
 pub fn Sources.of(marks: Plane<Mark>, window: Side) -> Sources? {
   claim if result is some(found) {
     found.window == window and found.area() == marks.area.corners(window)
   }
 
-  claim if result is some(found) {
-    every corner: Point {
-      if found.has(corner) { is_clear(marks, corner, window) }
-    }
+  claim every corner: Point {
+    is_clear(marks, corner, window) == (result is some(found) and found.has(corner))
   }
 
   is_source = windows_where_all(marks, marks.area, window, mark => mark == :known)
@@ -55,14 +63,27 @@ pub fn Sources.of(marks: Plane<Mark>, window: Side) -> Sources? {
 
 fn runs_of(is_source: Plane<Bool>) -> List<Run> {
   claim are_runs_of(result, is_source)
+  claim cover_sources(result, is_source, is_source.area.left, is_source.area.bottom)
+  claim every i in 0..result.size {
+    result[0].start.y <= result[i].start.y <= result[result.size - 1].start.y
+  }
 
   area = is_source.area
   var runs = List<Run>()
   for y in area.top..area.bottom {
     invariant are_runs_of(runs, is_source)
+    invariant cover_sources(runs, is_source, area.left, y)
+    invariant every i in 0..runs.size {
+      runs[0].start.y <= runs[i].start.y <= runs[runs.size - 1].start.y <= y
+    }
 
     var x = area.left
     while x < area.right {
+      invariant cover_sources(runs, is_source, x, y)
+      invariant every i in 0..runs.size {
+        runs[0].start.y <= runs[i].start.y <= runs[runs.size - 1].start.y <= y
+      }
+
       start = Point { x, y }
       while x < area.right and is_source.at(Point { x, y }) { x += 1 }
 
@@ -95,6 +116,17 @@ spec fn are_runs_of(runs: [Run], is_source: Plane<Bool>) -> Bool {
     }
 }
 
+// Whether every source that comes before (x, y) is in one of the runs.
+spec fn cover_sources(runs: [Run], is_source: Plane<Bool>, x: Int, y: Int) -> Bool {
+  every cell: Point {
+    if is_source.area.has(cell) and is_source.at(cell) and comes_before(cell, x, y) {
+      any run in runs {
+        cell.y == run.start.y and run.start.x <= cell.x < run.start.x + run.length
+      }
+    }
+  }
+}
+
 // The corners of all the grid's windows, whether they're sources or not.
 pub fn Sources.area(self) -> Rect { @is_source.area }
 
@@ -112,6 +144,9 @@ pub fn Sources.pick(self, random: fn() -> u64) -> Point {
 // Picks a source that's at least `steps` from a point. It returns none only if there isn't one.
 pub fn Sources.pick_away_from(self, point: Point, steps: Int, random: fn() -> u64) -> Point? {
   claim if result is some(source) { @has(source) and is_apart(source, point, steps) }
+  claim if result is none {
+    every source: Point { not (@has(source) and is_apart(source, point, steps)) }
+  }
 
   picked = @pick(random)
   if picked.steps_to(point) >= steps { return picked }
@@ -138,14 +173,37 @@ pub fn windows_where_all(
 ) -> Plane<Bool> {
   claim result.area == area.corners(window)
   claim only_passing_windows(result, marks, window, test)
+  claim misses_no_window(result, marks, window, test, area.left, area.bottom)
 
   var passes = Plane.filled(area.corners(window), false)
 
   // For each column, the height of the stack of passing marks, a window wide, that ends there.
   var heights = List.filled(area.width(), 0)
   for y in area.top..area.bottom {
+    invariant misses_no_window(passes, marks, window, test, area.left, y)
+    invariant every i, height in heights {
+      is_full_stack(marks, area, area.left + i + 1, y, window, height, test)
+    }
+
     var width = 0
     for x in area.left..area.right {
+      invariant misses_no_window(passes, marks, window, test, x, y)
+      invariant width >= 0
+        and (x - width == area.left
+          or (marks.area.has(Point { x: x - width - 1, y })
+            and not test(marks.at(Point { x: x - width - 1, y }))))
+      invariant every i, height in heights {
+        is_full_stack(
+          marks,
+          area,
+          area.left + i + 1,
+          if area.left + i < x { y + 1 } else { y },
+          window,
+          height,
+          test,
+        )
+      }
+
       invariant only_passing_windows(passes, marks, window, test)
       invariant all_pass(marks, x, y + 1, width, 1, test)
       invariant every i, height in heights {
@@ -182,6 +240,41 @@ spec fn only_passing_windows(
       all_pass(marks, corner.x + window, corner.y + window, window, window, test)
     }
   }
+}
+
+// Whether every passing window whose last cell comes before (x, y) has been found.
+spec fn misses_no_window(
+  passes: Plane<Bool>,
+  marks: Plane<Mark>,
+  window: Int,
+  test: fn(Mark) -> Bool,
+  x: Int,
+  y: Int,
+) -> Bool {
+  every corner: Point {
+    if passes.area.has(corner)
+        and comes_before(corner, x - window + 1, y - window + 1)
+        and not passes.at(corner) {
+      not all_pass(marks, corner.x + window, corner.y + window, window, window, test)
+    }
+  }
+}
+
+// Whether a stack is as high as it can be inside the area.
+spec fn is_full_stack(
+  marks: Plane<Mark>,
+  area: Rect,
+  right: Int,
+  bottom: Int,
+  width: Int,
+  height: Int,
+  test: fn(Mark) -> Bool,
+) -> Bool {
+  height >= 0
+    and (right - width < area.left
+      or bottom - height == area.top
+      or (bottom - height > area.top
+        and not all_pass(marks, right, bottom - height, width, 1, test)))
 }
 
 // Whether the rectangle of this size that ends just before `right` and `bottom` has only marks that
