@@ -64,7 +64,7 @@ pub fn Canvas.enlarged<T: Owned + Copy>(
   var canvas = Canvas.blank(job)
   sources = job.matcher.sources
   for corner in job.holes.windows {
-    invariant canvas.field.uses_only(sources)
+    invariant canvas.field.uses_only(sources) and canvas.field.is_within(job.holes.windows)
 
     source = match suggested_source(corner, coarse) {
       some(suggested) if sources.has(suggested) => suggested
@@ -94,8 +94,13 @@ pub fn Canvas.refine<T: Owned + Copy>(edit self, job: Job<T>, random: fn() -> u6
 fn Canvas.paint<T: Owned + Copy>(edit self, cell: Point, job: Job<T>) {
   proved require @is_faithful(job) and job.matcher.target.mark_at(cell) == :hole
   claim @is_faithful(job) and @grid.mark_at(cell) == :known
+  claim identical(@field, old @field) and @follows_field(cell)
   claim every other: Point {
     other == cell or @grid.mark_at(other) == (old @grid).mark_at(other)
+  }
+
+  claim every other: Point {
+    if (old self).follows_field(other) { @follows_field(other) }
   }
 
   origin = vote(cell, @field, job.matcher) else panic("no matched window covers a hole")
@@ -109,14 +114,19 @@ fn Canvas.repaint<T: Owned + Copy>(edit self, job: Job<T>) {
   claim @is_finished(job)
 
   for done, cell in job.holes.cells {
-    invariant @is_faithful(job)
-      and every i in 0..done { @grid.mark_at(job.holes.cells[i]) == :known }
+    invariant @is_faithful(job) and every i in 0..done {
+      @grid.mark_at(job.holes.cells[i]) == :known and @follows_field(job.holes.cells[i])
+    }
 
     @paint(cell, job)
   }
 
+  spec voters = @field
   matcher = job.matcher.with_target(@grid)
-  for corner in job.holes.windows {
+  for done, corner in job.holes.windows {
+    invariant @field.has_sources_of(voters)
+    invariant every i in 0..done { @field.get(job.holes.windows[i]) is not none }
+
     current = @field.get(corner) else panic("a window that touches a hole has no match")
     @field.assign(corner, current.source, matcher)
   }
@@ -125,11 +135,20 @@ fn Canvas.repaint<T: Owned + Copy>(edit self, job: Job<T>) {
 // Every match is to a source, and every cell is either as it was given or a recorded copy.
 spec fn Canvas.is_faithful(self, job: Job<T>) -> Bool {
   @field.uses_only(job.matcher.sources)
+    and @field.is_within(job.holes.windows)
     and is_copied(@grid, @origins, job.matcher.target, job.matcher.source)
 }
 
 pub spec fn Canvas.is_finished(self, job: Job<T>) -> Bool {
-  @is_faithful(job) and every cell: Point { @grid.mark_at(cell) != :hole }
+  @is_faithful(job)
+    and (every cell: Point { @grid.mark_at(cell) != :hole })
+    and (every corner in job.holes.windows { @field.get(corner) is not none })
+    and every cell in job.holes.cells { @follows_field(cell) }
+}
+
+// Whether a cell was last copied from where one of the present matches leads.
+spec fn Canvas.follows_field(self, cell: Point) -> Bool {
+  @origins.area.has(cell) and @origins.at(cell) is some(origin) and @field.leads_to(cell, origin)
 }
 
 // A cell that has an origin was a hole, and now has the value of that known cell of the source. Any

@@ -1,5 +1,5 @@
 // The field of matches, and the PatchMatch steps that make it better.
-import ./geometry { Point, Rect, window_at }
+import ./geometry { Point, Rect, is_in_window, window_at }
 import ./grid { Side }
 import ./matcher { Distance, Matcher }
 import ./plane { Plane }
@@ -161,6 +161,28 @@ internal spec fn Field.uses_only(self, sources: Sources) -> Bool {
   @window == sources.window and every corner: Point {
     if @get(corner) is some(found) { sources.has(found.source) }
   }
+}
+
+internal spec fn Field.is_within(self, corners: [Point]) -> Bool {
+  every corner: Point {
+    if @get(corner) is not none { corners.has(corner) }
+  }
+}
+
+// Whether some window covers the cell, and its match has `origin` at the same place.
+internal spec fn Field.leads_to(self, cell: Point, origin: Point) -> Bool {
+  any corner: Point {
+    is_in_window(cell, corner, @window)
+      and @get(corner) is some(found)
+      and origin.x - found.source.x == cell.x - corner.x
+      and origin.y - found.source.y == cell.y - corner.y
+  }
+}
+
+// The same windows are matched to the same sources, whatever their costs.
+internal spec fn Field.has_sources_of(self, other: Field) -> Bool {
+  @window == other.window
+    and every corner: Point { @get(corner)?.source == other.get(corner)?.source }
 }
 
 // A window keeps its match, or gets one that's allowed, truly measured and no worse.

@@ -3,6 +3,7 @@ import ./canvas { Canvas }
 import ./field { Field }
 import ./geometry { Point, Rect }
 import ./grid { Grid, Side }
+import ./holes { touches_hole }
 import ./job { Effort, Job }
 import ./matcher { Distance }
 import ./plane { Plane }
@@ -34,9 +35,11 @@ internal spec fn can_fill<T: Owned>(target: Grid<T>, source: Grid<T>, window: In
 // What a fill promises, in terms of the methods that a user reads it by.
 internal spec fn Filled.is_fill_of(self, target: Grid<T>, source: Grid<T>, window: Int) -> Bool {
   @grid.area() == target.area()
+    and @field.window == window
     and (every cell: Point {
       if target.mark_at(cell) == :hole {
         @origin(cell) is some(origin)
+          and @field.leads_to(cell, origin)
           and source.mark_at(origin) == :known
           and @grid.mark_at(cell) == :known
           and identical(@grid.get(cell), source.get(origin))
@@ -47,7 +50,11 @@ internal spec fn Filled.is_fill_of(self, target: Grid<T>, source: Grid<T>, windo
       }
     })
     and every corner: Point {
-      if @field.get(corner) is some(found) { is_clear(source.marks, found.source, window) }
+      match @field.get(corner) {
+        some(found) => touches_hole(target.marks, corner, window)
+          and is_clear(source.marks, found.source, window)
+        none => not touches_hole(target.marks, corner, window)
+      }
     }
 }
 

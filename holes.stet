@@ -1,5 +1,5 @@
 // Where a grid's holes are, and the order in which to close them.
-import ./geometry { Point, Rect, window_at }
+import ./geometry { Point, Rect, is_in_window, window_at }
 import ./grid { Mark, Side }
 import ./plane { Plane }
 import ./sources { windows_where_all }
@@ -17,10 +17,16 @@ pub data Holes {
 // Returns none if there are no holes. The window has to fit in the grid.
 pub fn Holes.of(marks: Plane<Mark>, window: Side) -> Holes? {
   claim if result is some(holes) { are_holes_of(holes.cells, marks) }
+  claim if result is some(holes) { are_windows_of(holes.windows, marks, window) }
+  claim if result is some(holes) { are_among(holes.layers, holes.windows) }
 
   cells = marks.area.points_where(cell => marks.at(cell) == :hole)
   var bounds = window_at(try cells.first(), 1)
-  for cell in cells { bounds = bounds.spanning(window_at(cell, 1)) }
+  for done, cell in cells {
+    invariant every i in 0..done { bounds.has(cells[i]) }
+
+    bounds = bounds.spanning(window_at(cell, 1))
+  }
 
   // The margin is one cell more than the windows need, so that a window of 1 has a rim too.
   area = bounds.grown(window).overlap(marks.area)
@@ -35,9 +41,33 @@ pub spec fn are_holes_of(cells: [Point], marks: Plane<Mark>) -> Bool {
   }
 }
 
+// Whether a window lies inside its grid and covers a hole.
+pub spec fn touches_hole(marks: Plane<Mark>, corner: Point, window: Int) -> Bool {
+  marks.area.has(corner)
+    and corner.x + window <= marks.area.right
+    and corner.y + window <= marks.area.bottom
+    and any cell: Point {
+      is_in_window(cell, corner, window) and marks.area.has(cell) and marks.at(cell) == :hole
+    }
+}
+
+pub spec fn are_windows_of(windows: [Point], marks: Plane<Mark>, window: Int) -> Bool {
+  every corner: Point { windows.has(corner) == touches_hole(marks, corner, window) }
+}
+
+pub spec fn are_among(layers: [List<Point>], windows: [Point]) -> Bool {
+  every layer in layers {
+    every corner in layer { windows.has(corner) }
+  }
+}
+
 fn layers_of(windows: [Point], window: Side, depths: Plane<Int>) -> List<List<Point>> {
+  claim are_among(result, windows)
+
   var layers = List<List<Point>>()
   for corner in windows {
+    invariant are_among(layers, windows)
+
     var deepest = 1
     window_at(corner, window).each_point(cell => deepest = max(deepest, depths.at(cell)))
     if layers.size < deepest { layers.grow_to(deepest, []) }

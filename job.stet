@@ -1,6 +1,6 @@
 // All that stays the same while one grid's holes are filled.
 import ./grid { Grid, Side }
-import ./holes { Holes, are_holes_of }
+import ./holes { Holes, are_among, are_holes_of, are_windows_of }
 import ./matcher { Distance, Matcher }
 import ./problem { Problem }
 import ./sources { has_clear_window }
@@ -15,6 +15,8 @@ pub type Job<T: Owned> {
   pub readonly effort: Effort,
 }
   claim are_holes_of(@holes.cells, @matcher.target.marks)
+  claim are_windows_of(@holes.windows, @matcher.target.marks, @matcher.sources.window)
+  claim are_among(@holes.layers, @holes.windows)
 
 // The target has to have a hole.
 pub fn Job.new(

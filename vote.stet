@@ -4,7 +4,7 @@
 // and a filled value has to be a copy. So the winner is the proposal that's nearest to all the
 // others.
 import ./field { Field }
-import ./geometry { Point, is_in_window }
+import ./geometry { Point }
 import ./matcher { Matcher }
 
 // A source cell, and how many windows propose it.
@@ -12,6 +12,7 @@ type Proposal { origin: Point, votes: Int }
 
 // Returns the source cell to copy, or none if no matched window covers the cell.
 pub fn vote<T: Owned>(cell: Point, field: Field, matcher: Matcher<T>) -> Point? {
+  claim if result is some(origin) { field.leads_to(cell, origin) }
   claim if field.uses_only(matcher.sources) and result is some(origin) {
     matcher.source.mark_at(origin) == :known
   }
@@ -57,12 +58,5 @@ fn proposals_for(cell: Point, field: Field) -> List<Proposal> {
 
 // Whether each origin is where the match of some window that covers the cell puts it.
 spec fn are_proposed(proposals: [Proposal], cell: Point, field: Field) -> Bool {
-  every proposal in proposals {
-    any corner: Point {
-      is_in_window(cell, corner, field.window)
-        and field.get(corner) is some(found)
-        and proposal.origin.x - found.source.x == cell.x - corner.x
-        and proposal.origin.y - found.source.y == cell.y - corner.y
-    }
-  }
+  every proposal in proposals { field.leads_to(cell, proposal.origin) }
 }
