@@ -1,8 +1,9 @@
 // A grid whose holes are being filled, and the matches that they're filled from.
-import ./field { Direction, Field }
+import ./field { Direction, Field, has_true_cost, same_costs }
 import ./geometry { Point, window_at }
 import ./grid { Grid }
 import ./job { Job }
+import ./matcher { Measure }
 import ./plane { Plane }
 import ./scales { suggested_source }
 import ./vote { vote }
@@ -125,11 +126,16 @@ fn Canvas.repaint<T: Owned + Copy>(edit self, job: Job<T>) {
   matcher = job.matcher.with_target(@grid)
   for done, corner in job.holes.windows {
     invariant @field.has_sources_of(voters)
-    invariant every i in 0..done { @field.get(job.holes.windows[i]) is not none }
+    invariant every i in 0..done {
+      @field.get(job.holes.windows[i]) is some(found)
+        and has_true_cost(job.holes.windows[i], found, matcher)
+    }
 
     current = @field.get(corner) else panic("a window that touches a hole has no match")
     @field.assign(corner, current.source, matcher)
   }
+
+  proof same_costs(@field, matcher.measure(), Measure { ..job.matcher.measure(), target: @grid })
 }
 
 // Every match is to a source, and every cell is either as it was given or a recorded copy.
@@ -143,6 +149,7 @@ pub spec fn Canvas.is_finished(self, job: Job<T>) -> Bool {
   @is_faithful(job)
     and (every cell: Point { @grid.mark_at(cell) != :hole })
     and (every corner in job.holes.windows { @field.get(corner) is not none })
+    and @field.has_costs_by(Measure { ..job.matcher.measure(), target: @grid })
     and every cell in job.holes.cells { @follows_field(cell) }
 }
 

@@ -1,7 +1,7 @@
 // The field of matches, and the PatchMatch steps that make it better.
 import ./geometry { Point, Rect, is_in_window, window_at }
 import ./grid { Side }
-import ./matcher { Distance, Matcher }
+import ./matcher { Distance, Matcher, Measure }
 import ./plane { Plane }
 import ./regions { Region, regions_of }
 import ./sources { Sources, below }
@@ -155,6 +155,20 @@ fn better<T: Owned>(
 
 internal spec fn has_true_cost<T: Owned>(corner: Point, found: Match, matcher: Matcher<T>) -> Bool {
   identical(found.cost, matcher.exact_cost(corner, found.source))
+}
+
+internal spec fn Field.has_costs_by<T: Owned>(self, measure: Measure<T>) -> Bool {
+  opaque
+
+  every corner: Point {
+    if @get(corner) is some(found) { identical(found.cost, measure.cost(corner, found.source)) }
+  }
+}
+
+// The prover is slow to see this for itself, where two measures are built in different ways.
+internal proof fn same_costs<T: Owned>(field: Field, a: Measure<T>, b: Measure<T>) {
+  require identical(a, b), field.has_costs_by(a)
+  claim field.has_costs_by(b)
 }
 
 internal spec fn Field.uses_only(self, sources: Sources) -> Bool {

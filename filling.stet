@@ -1,11 +1,11 @@
 // Fills a grid's holes with copies of source cells.
 import ./canvas { Canvas }
-import ./field { Field }
+import ./field { Field, same_costs }
 import ./geometry { Point, Rect }
 import ./grid { Grid, Side }
 import ./holes { touches_hole }
 import ./job { Effort, Job }
-import ./matcher { Distance }
+import ./matcher { Distance, Measure }
 import ./plane { Plane }
 import ./problem { Problem }
 import ./scales { halved }
@@ -68,14 +68,32 @@ internal fn Filled.of<T: Owned + Copy>(
 ) -> Filled<T> fails Problem {
   claim succeeds == can_fill(target, source, window)
   claim if succeeds { result.is_fill_of(target, source, window) }
+  claim if succeeds {
+    result.field.has_costs_by(Measure {
+      target: result.grid,
+      source,
+      distance: old distance,
+      window,
+    })
+  }
 
   if not target.has_holes() { return Filled.unchanged(target, window) }
   job = Job.new(target, source, distance, window, effort)
   Canvas { grid, origins, field } = best_canvas(job, coarse_field(job, random), random)
+  proof same_costs(
+    field,
+    Measure { ..job.matcher.measure(), target: grid },
+    Measure { target: grid, source, distance: old distance, window },
+  )
   Filled { grid, origins, field }
 }
 
 fn Filled.unchanged<T: Owned + Copy>(grid: Grid<T>, window: Side) -> Filled<T> {
+  claim identical(result.grid, grid) and result.field.window == window
+  claim every point: Point {
+    result.field.get(point) is none and result.origin(point) is none
+  }
+
   nowhere = Rect.sized(0, 0, 0, 0)
   Filled { grid, field: Field.unmatched(nowhere, window), origins: Plane.new(nowhere, []) }
 }

@@ -33,6 +33,7 @@ pub fn Job.new(
   claim if succeeds {
     identical(result.matcher.target, target)
       and identical(result.matcher.source, source)
+      and identical(result.matcher.distance, old distance)
       and result.matcher.sources.window == window
   }
 

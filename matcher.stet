@@ -69,13 +69,13 @@ pub fn Matcher.cost_up_to(self, corner: Point, source: Point, limit: Distance) -
   for down in 0..window {
     invariant at == (corner.y + down) * @target.width() + corner.x
     invariant from == (source.y + down) * @source.width() + source.x
-    invariant identical(total, @cost_before(corner, source, down, 0))
+    invariant identical(total, @measure().cost_before(corner, source, down, 0))
 
     marks = @target.marks.items[at..at + window]
     ours = @target.values.items[at..at + window]
     theirs = @source.values.items[from..from + window]
     for across in 0..window {
-      invariant identical(total, @cost_before(corner, source, down, across))
+      invariant identical(total, @measure().cost_before(corner, source, down, across))
 
       if marks[across] != :hole { total += @distance(ours[across], theirs[across]) }
     }
@@ -92,17 +92,35 @@ pub spec fn Matcher.is_allowed(self, corner: Point, source: Point) -> Bool {
   @sources.has(source) and is_apart(source, corner, @min_shift)
 }
 
-// What a match really costs, with nothing cut short and nothing remembered.
 pub spec fn Matcher.exact_cost(self, corner: Point, source: Point) -> F64 {
-  @cost_before(corner, source, @sources.window, 0)
+  @measure().cost(corner, source)
+}
+
+pub spec fn Matcher.measure(self) -> Measure<T> {
+  Measure { target: @target, source: @source, distance: @distance, window: @sources.window }
+}
+
+// All that a cost depends on.
+pub spec data Measure<T: Owned> {
+  target: Grid<T>,
+  source: Grid<T>,
+  distance: fn(T, T) -> Distance,
+  window: Int,
+}
+
+// What a match really costs, with nothing cut short and nothing remembered.
+pub spec fn Measure.cost(self, corner: Point, source: Point) -> F64 {
+  opaque
+
+  @cost_before(corner, source, @window, 0)
 }
 
 // The sum over a window's first `down` rows, and the first `across` cells of the next.
-spec fn Matcher.cost_before(self, corner: Point, source: Point, down: Int, across: Int) -> F64 {
+spec fn Measure.cost_before(self, corner: Point, source: Point, down: Int, across: Int) -> F64 {
   decreases (max(down, 0), max(across, 0))
 
   if across <= 0 {
-    return if down <= 0 { 0.0 } else { @cost_before(corner, source, down - 1, @sources.window) }
+    return if down <= 0 { 0.0 } else { @cost_before(corner, source, down - 1, @window) }
   }
 
   before = @cost_before(corner, source, down, across - 1)

@@ -12,7 +12,7 @@ import ./filling
 import ./geometry
 import ./grid as grids
 import ./job { Effort }
-import ./matcher
+import ./matcher { Measure }
 import ./problem
 import ./regions
 import ./search
@@ -90,6 +90,14 @@ pub fn fill<T: Owned + Copy>(
 ) -> Filled<T> fails Problem {
   claim succeeds == filling.can_fill(grid, grid, window)
   claim if succeeds { result.is_fill_of(grid, grid, window) }
+  claim if succeeds {
+    result.field.has_costs_by(Measure {
+      target: result.grid,
+      source: grid,
+      distance: old distance,
+      window,
+    })
+  }
 
   Filled.of(grid, grid, distance, random, window, Effort { passes, rounds })
 }
@@ -106,6 +114,14 @@ pub fn fill_from<T: Owned + Copy>(
 ) -> Filled<T> fails Problem {
   claim succeeds == filling.can_fill(target, source, window)
   claim if succeeds { result.is_fill_of(target, source, window) }
+  claim if succeeds {
+    result.field.has_costs_by(Measure {
+      target: result.grid,
+      source,
+      distance: old distance,
+      window,
+    })
+  }
 
   Filled.of(target, source, distance, random, window, Effort { passes, rounds })
 }
