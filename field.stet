@@ -3,7 +3,7 @@ import ./geometry { Point, Rect, is_in_window, window_at }
 import ./grid { Side }
 import ./matcher { Distance, Matcher, Measure }
 import ./plane { Plane }
-import ./regions { Region, regions_of }
+import ./regions { Region, are_regions_of, regions_of }
 import ./sources { Sources, below }
 
 // `source` is the top left corner of the source window. `cost` is the sum of the distances from the
@@ -42,7 +42,11 @@ pub fn Field.total_cost(self) -> Distance {
 }
 
 // The regions that moved together, largest first. Each matched window is in exactly one.
-pub fn Field.regions(self) -> List<Region> { regions_of(self) }
+pub fn Field.regions(self) -> List<Region> {
+  claim are_regions_of(result, self)
+
+  regions_of(self)
+}
 
 // Matches a window to a source and records the cost, whatever match it had before.
 internal fn Field.assign<T: Owned>(edit self, corner: Point, source: Point, matcher: Matcher<T>) {

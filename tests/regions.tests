@@ -1,22 +1,12 @@
-import patchmatch { Grid, Point, Rect, match_between, match_within }
+import patchmatch { Field, Grid, Point, Rect, fill, match_between, match_within }
 import random
 import ./model { Sketch, Window, cells_of, drawn, gap, static_at }
 
 fn is_beside(a: Point, b: Point) -> Bool { (a.x - b.x).abs() + (a.y - b.y).abs() == 1 }
 
-test "regions are the joined groups of windows with one offset" (
-  sketch: Sketch,
-  window: Window,
-  seed: u8,
-) {
-  grid = drawn(sketch)
-  var rng = random.new(seed)
-  field = match_within(grid, gap, () => rng.next(), window, passes: 2, min_shift: 1).field catch _ {
-    return
-  }
-
+fn expect_regions(field: Field) {
   regions = field.regions()
-  corners = field.area().points()
+  corners = field.area().points().filter(corner => field.get(corner) is not none)
   expect regions.flat_map(region => region.windows).sorted_by(at => (at.y, at.x)) == corners
   expect regions
     .map(region => (-region.windows.size, region.windows[0].y, region.windows[0].x))
@@ -31,11 +21,34 @@ test "regions are the joined groups of windows with one offset" (
       expect alike.all(at => region.windows.has(at))
     }
 
-    cells = region.windows.flat_map(corner => cells_of(corner, window))
+    cells = region.windows.flat_map(corner => cells_of(corner, field.window))
     (xs, ys) = (cells.map(cell => cell.x), cells.map(cell => cell.y))
     expect xs.min() == region.bounds.left and xs.max() == region.bounds.right - 1
     expect ys.min() == region.bounds.top and ys.max() == region.bounds.bottom - 1
   }
+}
+
+test "regions are the joined groups of windows with one offset" (
+  sketch: Sketch,
+  window: Window,
+  seed: u8,
+) {
+  grid = drawn(sketch)
+  var rng = random.new(seed)
+  field = match_within(grid, gap, () => rng.next(), window, passes: 2, min_shift: 1).field catch _ {
+    return
+  }
+
+  expect_regions(field)
+}
+
+test "so they are in a fill's field, which has gaps between its holes" (
+  sketch: Sketch,
+  window: Window,
+  seed: u8,
+) {
+  var rng = random.new(seed)
+  expect_regions(fill(drawn(sketch), gap, () => rng.next(), window, 1, 1).field catch _ { return })
 }
 
 test "a cloned piece and its original are the two largest regions" {
