@@ -139,6 +139,16 @@ test "shapes that are larger than the window are rebuilt, by way of smaller grid
   expect filled.grid.cells() == tartan.cells()
 }
 
+// The source's squares are out of step with the target's, so the halved target would mislead.
+test "so they are from another grid" {
+  tartan = Grid.filled_by(40, 40, tartan_at)
+  source = Grid.filled_by(48, 44, at => tartan_at(at.plus(Point { x: 4, y: 8 })))
+  var target = copy tartan, rng = random.new(each(0..3))
+  target.erase(Rect.sized(12, 12, 16, 16))
+  filled = fill_from(target, source, gap, () => rng.next(), window: 3, rounds: 2)
+  expect filled.grid.cells() == tartan.cells()
+}
+
 test "deep holes are filled soundly, whether or not the halved grids have a source" {
   var grid = Grid.filled_by(21, 15, static_at), rng = random.new(1)
   grid.erase(Rect.sized(0, 0, each(9, 14, 17, 18), each(11, 15)))

@@ -19,6 +19,11 @@ test "the cells have to make the shape" {
   expect Grid<Int>.new(0, 0, []) fails BadShape { .. }
 }
 
+test "a rectangle whose edges are in the wrong order is empty" {
+  rect = Rect { left: 3, top: 5, right: 1, bottom: 2 }
+  expect rect.width() == 0 and rect.height() == 0 and rect.points().is_empty()
+}
+
 fn marks(grid: Grid<Int>) -> List<Text> {
   List.filled_by(grid.width(), x => grid.mark_at(Point { x, y: 0 })?.name else "outside")
 }

@@ -73,3 +73,8 @@ test "a refusal says what's wrong" {
 
   expect false
 }
+
+test "so do the other two" {
+  expect "{Problem.window_too_large}" == "the window is wider or taller than the grid"
+  expect "{Problem.no_source}" == "there's no whole window that's free of holes and forbidden cells"
+}

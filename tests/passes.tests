@@ -50,6 +50,14 @@ test "random tries at shrinking distances close in on the best source" {
   expect match_between(target, source, apart, () => rng.next(), 1, 100).field.total_cost() == 0.0
 }
 
+// The tries around a match reach half way across the grid, so they'd never cross this one.
+test "a window can leave a source that's cut off from the others" {
+  var source = Grid.filled_by(100, 1, point => point.x), rng = random.new(each(0..8))
+  source.forbid(Rect.sized(1, 0, 98, 1))
+  target = Grid.new(1, 1, [99])
+  expect match_between(target, source, gap, () => rng.next(), 1, 40).field.total_cost() == 0.0
+}
+
 test "passes come close to trying every source" {
   target = Grid.filled_by(14, 14, point => point.x * point.y / 4 + static_at(point) / 64)
   var source = Grid.filled_by(16, 16, point => 3 * point.x + point.y + static_at(point) / 64)
