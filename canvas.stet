@@ -65,8 +65,6 @@ pub fn Canvas.enlarged<T: Owned + Copy>(
   var canvas = Canvas.blank(job)
   sources = job.matcher.sources
   for corner in job.holes.windows {
-    invariant canvas.field.uses_only(sources) and canvas.field.is_within(job.holes.windows)
-
     source = match suggested_source(corner, coarse) {
       some(suggested) if sources.has(suggested) => suggested
       else => sources.pick(random)

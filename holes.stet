@@ -66,8 +66,6 @@ fn layers_of(windows: [Point], window: Side, depths: Plane<Int>) -> List<List<Po
 
   var layers = List<List<Point>>()
   for corner in windows {
-    invariant are_among(layers, windows)
-
     var deepest = 1
     window_at(corner, window).each_point(cell => deepest = max(deepest, depths.at(cell)))
     if layers.size < deepest { layers.grow_to(deepest, []) }

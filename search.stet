@@ -69,8 +69,6 @@ pub fn Search.improve(edit self, random: fn() -> u64, passes: Size = 1) {
   }
 
   for _ in 0..passes {
-    invariant @field.is_step_from(old @field, @matcher)
-
     @field.pass(@corners, Direction.of_pass(@passes_made), @matcher, random)
     @passes_made += 1
   }

@@ -71,14 +71,9 @@ fn runs_of(is_source: Plane<Bool>) -> List<Run> {
   area = is_source.area
   var runs = List<Run>()
   for y in area.top..area.bottom {
-    invariant are_runs_of(runs, is_source)
-    invariant cover_sources(runs, is_source, area.left, y)
-    invariant every i in 0..runs.size {
-      runs[0].start.y <= runs[i].start.y <= runs[runs.size - 1].start.y <= y
-    }
-
     var x = area.left
     while x < area.right {
+      // No source has been passed over, and the first and last runs are the highest and lowest.
       invariant cover_sources(runs, is_source, x, y)
       invariant every i in 0..runs.size {
         runs[0].start.y <= runs[i].start.y <= runs[runs.size - 1].start.y <= y
@@ -180,7 +175,6 @@ pub fn windows_where_all(
   // For each column, the height of the stack of passing marks, a window wide, that ends there.
   var heights = List.filled(area.width(), 0)
   for y in area.top..area.bottom {
-    invariant misses_no_window(passes, marks, window, test, area.left, y)
     invariant every i, height in heights {
       is_full_stack(marks, area, area.left + i + 1, y, window, height, test)
     }

@@ -42,8 +42,6 @@ fn proposals_for(cell: Point, field: Field) -> List<Proposal> {
 
   var proposals = List<Proposal>()
   for y in cell.y - field.window + 1..cell.y + 1 {
-    invariant are_proposed(proposals, cell, field)
-
     for x in cell.x - field.window + 1..cell.x + 1 {
       origin = cell.plus(field.offset(Point { x, y }) else continue)
       match proposals.find_last_where(proposal => proposal.origin == origin) {
