@@ -15,9 +15,11 @@
 3. Every window gets a match, and within one grid that match is somewhere else.
 4. A fill never changes a cell that I knew.
 5. A fill leaves no hole, and each filled value is an exact copy of the cell that's recorded as its
-   origin, which is neither a hole nor forbidden.
+   origin, which is neither a hole nor forbidden. The match of a window over the hole leads there.
 6. Whatever was lying in a hole has no effect on the answer.
 7. Each matched window is in exactly one region, with the neighbors that moved as it did.
+8. Erasing and forbidding mark the cells that I asked for, and no others.
+9. A call is only refused if it can't be done.
 
 ## Other rules that a user would notice
 - A grid has at least one cell, and its cells have to make its width times its height.
@@ -31,6 +33,8 @@
 - Filling a grid that has no holes returns it as it is, with an empty field, whatever the window.
 - A hole gets the value that's nearest to all that its windows' matches propose. If some distances
   are infinite, it gets the one that's infinitely far from the fewest, and then nearest to the rest.
+- Of a deep hole's two fills, the one with the lower total cost is kept. If they tie, as when both
+  totals are infinite, it's the one that was grown from the rim.
 - A fill never copies from a cell that it filled. In its result those cells are known, so a second
   fill may copy them, and forbidden cells are still forbidden.
 - A fill changes its grid between passes, so rule 1 doesn't apply from one of its rounds to the next.

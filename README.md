@@ -64,22 +64,36 @@ time goes by the number of windows that touch a hole, so scattered holes cost mo
 same area.
 
 ## What's proved
-These are about calls that return an answer. They hold for any distance and any random numbers, and
-the proofs are checked for cells of Int, F64 and Char.
+These are about calls that don't panic or run forever. They hold for any distance and any random
+numbers. The proofs are checked for cells of Int, and some also for F64 and Char.
+- `Grid.new` accepts just the cells that make its shape, and `get` finds them a row at a time. Every
+  cell of a new grid is known.
+- Erasing and forbidding mark exactly the cells that you asked for, except that a hole stays a hole,
+  and they change no value. For `erase_where` and `forbid_where`, that's proved for a test that
+  goes by just the cell's position and value.
+- A search or a fill is refused only if it can't be done, for one of the three reasons above.
 - A search matches every window of its grid, and within one grid each match is at least `min_shift`
   away. A match's recorded cost is its real one.
 - No window's match gets worse from one pass of a search to the next. A search borrows its grids, so
   they can't change under it.
-- A source window, in a search or a fill, lies inside its grid and touches no cell that's marked as a
-  hole or forbidden.
+- A source window, in a search or a fill, lies inside its grid and touches no hole and no forbidden
+  cell.
 - A fill leaves every cell that wasn't a hole as it was. Every hole gets an exact copy of the cell
   that's recorded as its origin, and that cell is neither a hole nor forbidden.
+- A fill's field has exactly the windows that touched a hole, with their real costs on the filled
+  grid. Each origin is where the match of a window that covers the hole puts that cell.
+- Each matched window is in exactly one region. A region's windows are joined and have its offset,
+  and it has every neighbor of theirs that has that offset too.
 
 ## What's only tested
-- That building, erasing and forbidding put values and marks in the right cells.
-- That a call fails only for the reasons above, and that it ends without a panic. Indexes and sums
-  are checked at run time.
-- That the regions are right, that a fill's field has the right windows and costs, and that what lies
-  in a hole is never compared and changes nothing.
+- That `Grid.filled_by` puts each value in the right cell, and which cells a `Rect` has. The claims
+  about marks take `Rect.has` at its word.
+- That what lies in a hole is never compared, and changes no part of any call's answer.
+- Which `Problem` a refusal gives, a field's `total_cost`, and the regions' order and bounds.
+- That `passes` and `rounds` are all made, and that a pass tries its neighbors' offsets and random
+  sources. The proofs would also hold of a pass that did nothing.
+- Which of its windows' proposals a hole gets, and that the better of two fills is kept.
 - That the matches and fills are good. PatchMatch is a random search, and may miss the best match.
   A thin line can break in a hole that's many windows deep.
+- That a call ends without a panic. Indexes and sums are checked at run time, and so are that a
+  distance is 0 or more, and that a fill has matched a window before it relies on it.
