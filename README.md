@@ -65,7 +65,9 @@ same area.
 
 ## What's proved
 These are about calls that don't panic or run forever. They hold for any distance and any random
-numbers. The proofs are checked for cells of Int, and some also for F64 and Char.
+numbers. The proofs are checked for cells of Int, and some also for F64 and Char. Your own
+`stet prove` checks a few again for your cell type, which takes about a minute the first time.
+slow/importer.sh tries that from a separate project, so run it after changing a claim.
 - `Grid.new` accepts just the cells that make its shape, and `get` finds them a row at a time. Every
   cell of a new grid is known.
 - Erasing and forbidding mark exactly the cells that you asked for, except that a hole stays a hole,

@@ -115,7 +115,8 @@ pub spec fn Measure.cost(self, corner: Point, source: Point) -> F64 {
   @cost_before(corner, source, @window, 0)
 }
 
-// The sum over a window's first `down` rows, and the first `across` cells of the next.
+// The sum over a window's first `down` rows, and the first `across` cells of the next. Cells are
+// indexed as in the claim of `Grid.get`, and the window is taken to be inside both grids.
 spec fn Measure.cost_before(self, corner: Point, source: Point, down: Int, across: Int) -> F64 {
   decreases (max(down, 0), max(across, 0))
 
@@ -124,18 +125,12 @@ spec fn Measure.cost_before(self, corner: Point, source: Point, down: Int, acros
   }
 
   before = @cost_before(corner, source, down, across - 1)
-  (x, y) = (corner.x + across - 1, corner.y + down)
-  (u, v) = (source.x + across - 1, source.y + down)
-  if not (0 <= x < @target.width()
-      and 0 <= y < @target.height()
-      and 0 <= u < @source.width()
-      and 0 <= v < @source.height()) {
-    return before
-  }
-
-  (ours, theirs) = (Point { x, y }, Point { x: u, y: v })
-  if @target.marks.at(ours) == :hole { return before }
-  before + (known_distance(@distance, @target.values.at(ours), @source.values.at(theirs)) else 0.0)
+  at = (corner.y + down) * @target.width() + corner.x + across - 1
+  from = (source.y + down) * @source.width() + source.x + across - 1
+  (marks, ours, theirs) = (@target.marks.items, @target.values.items, @source.values.items)
+  if not (0 <= at < marks.size and at < ours.size and 0 <= from < theirs.size) { return before }
+  if marks[at] == :hole { return before }
+  before + (known_distance(@distance, ours[at], theirs[from]) else 0.0)
 }
 
 // To a proof, this is none if the user's distance panics or never returns, and then so does the
