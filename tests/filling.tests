@@ -149,6 +149,27 @@ test "so they are from another grid" {
   expect filled.grid.cells() == tartan.cells()
 }
 
+fn mesh_at(at: Point) -> Int {
+  if at.x % 4 == 1 or at.y % 4 == 1 { 5 } else { 6 }
+}
+
+// The tartan needs the smaller grids, and halving drops the mesh's lines.
+test "two holes that need different fills are both rebuilt" {
+  whole = Grid.filled_by(128, 64, at => if at.x < 64 { tartan_at(at) } else { mesh_at(at) })
+  var grid = copy whole, rng = random.new(each(0..3))
+  grid.erase(Rect.sized(20, 20, 24, 24))
+  grid.erase(Rect.sized(84, 20, 24, 24))
+  expect wrong_cells(fill(grid, differ, () => rng.next(), window: 5), whole) == 0
+}
+
+fn differ(a: Int, b: Int) -> Distance {
+  if a == b { 0.0 } else { 1.0 }
+}
+
+fn wrong_cells(filled: Filled<Int>, whole: Grid<Int>) -> Int {
+  whole.area().points().count(cell => filled.grid.get(cell) != whole.get(cell))
+}
+
 test "deep holes are filled soundly, whether or not the halved grids have a source" {
   var grid = Grid.filled_by(21, 15, static_at), rng = random.new(1)
   grid.erase(Rect.sized(0, 0, each(9, 14, 17, 18), each(11, 15)))
