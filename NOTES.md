@@ -33,8 +33,9 @@
 - Filling a grid that has no holes returns it as it is, with an empty field, whatever the window.
 - A hole gets the value that's nearest to all that its windows' matches propose. If some distances
   are infinite, it gets the one that's infinitely far from the fewest, and then nearest to the rest.
-- Of a deep hole's two fills, the one with the lower total cost is kept. If they tie, as when both
-  totals are infinite, it's the one that was grown from the rim.
+- If any hole is deep, each is filled twice, and keeps the fill whose windows cost less in total. If
+  they tie, as when both totals are infinite, it's the one that was grown from the rim. Holes that
+  are less than a window apart count as one.
 - A fill never copies from a cell that it filled. In its result those cells are known, so a second
   fill may copy them, and forbidden cells are still forbidden.
 - A fill changes its grid between passes, so rule 1 doesn't apply from one of its rounds to the next.

@@ -89,6 +89,25 @@ pub fn Canvas.refine<T: Owned + Copy>(edit self, job: Job<T>, random: fn() -> u6
   }
 }
 
+// Takes the other canvas's fill of each separate hole whose windows match better there.
+pub fn Canvas.take_better<T: Owned + Copy>(edit self, other: Canvas<T>, job: Job<T>) {
+  proved require @is_finished(job) and other.is_finished(job)
+  claim @is_finished(job)
+
+  for group in job.holes.groups() {
+    invariant @is_faithful(job)
+
+    if not other.field.is_better_than(@field, group) { continue }
+    for corner in group {
+      invariant @is_faithful(job)
+
+      @field.put(corner, other.field.match_of(corner))
+    }
+  }
+
+  @repaint(job)
+}
+
 // Gives a cell the value that its windows vote for.
 fn Canvas.paint<T: Owned + Copy>(edit self, cell: Point, job: Job<T>) {
   proved require @is_faithful(job) and job.matcher.target.mark_at(cell) == :hole
@@ -129,8 +148,7 @@ fn Canvas.repaint<T: Owned + Copy>(edit self, job: Job<T>) {
         and has_true_cost(job.holes.windows[i], found, matcher)
     }
 
-    current = @field.get(corner) else panic("a window that touches a hole has no match")
-    @field.assign(corner, current.source, matcher)
+    @field.assign(corner, @field.match_of(corner).source, matcher)
   }
 
   proof same_costs(@field, matcher.measure(), Measure { ..job.matcher.measure(), target: @grid })

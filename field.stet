@@ -28,6 +28,13 @@ pub fn Field.get(self, corner: Point) -> Match? {
   if @area().has(corner) { @matches.at(corner) } else { none }
 }
 
+// The match of a window that's known to have one.
+internal fn Field.match_of(self, corner: Point) -> Match {
+  claim identical(@get(corner), some(result))
+
+  @get(corner) else panic("a window was relied on before it had a match")
+}
+
 // How far a window's source is from it.
 pub fn Field.offset(self, corner: Point) -> Point? { (try @get(corner)).source.minus(corner) }
 
@@ -39,6 +46,11 @@ pub fn Field.total_cost(self) -> Distance {
   }
 
   total
+}
+
+// Whether some windows' matches cost less here than in another field.
+internal fn Field.is_better_than(self, other: Field, corners: [Point]) -> Bool {
+  corners.sum(corner => @match_of(corner).cost) < corners.sum(corner => other.match_of(corner).cost)
 }
 
 // The regions that moved together, largest first. Each matched window is in exactly one.
@@ -58,7 +70,7 @@ internal fn Field.assign<T: Owned>(edit self, corner: Point, source: Point, matc
   @put(corner, Match { source, cost: matcher.cost(corner, source) })
 }
 
-fn Field.put(edit self, corner: Point, found: Match) {
+internal fn Field.put(edit self, corner: Point, found: Match) {
   claim identical(@get(corner), some(found)) and @differs_only_at(corner, old self)
 
   @matches.set(corner, found)
@@ -87,7 +99,7 @@ internal fn Field.pass<T: Owned>(
     invariant @is_step_from(old self, matcher)
 
     corner = corners[if direction == :forward { i } else { corners.size - 1 - i }]
-    current = @get(corner) else panic("a pass was given a window that has no match")
+    current = @match_of(corner)
     spread = @best_of_neighbors(corner, current, direction, matcher)
     @put(corner, best_of_random(corner, spread, matcher, random))
   }

@@ -100,7 +100,7 @@ fn Filled.unchanged<T: Owned + Copy>(grid: Grid<T>, window: Side) -> Filled<T> {
 
 // Growing from the rim carries thin lines and exact patterns across a hole, but it loses its way in
 // a deep one. Enlarging a coarse fill keeps the large shapes, but halving may drop a line. Neither
-// wins on every grid, so both are tried, and the one whose windows match better is kept.
+// wins on every grid, so both are tried, and each hole keeps the one whose windows match better.
 fn best_canvas<T: Owned + Copy>(job: Job<T>, coarse: Field?, random: fn() -> u64) -> Canvas<T> {
   claim result.is_finished(job)
 
@@ -108,7 +108,8 @@ fn best_canvas<T: Owned + Copy>(job: Job<T>, coarse: Field?, random: fn() -> u64
   grown.refine(job, random)
   var enlarged = Canvas.enlarged(job, coarse else return grown, random)
   enlarged.refine(job, random)
-  if enlarged.field.total_cost() < grown.field.total_cost() { enlarged } else { grown }
+  grown.take_better(enlarged, job)
+  grown
 }
 
 // The matches that fill the halved grids, or none if those would be no help.

@@ -75,6 +75,35 @@ fn layers_of(windows: [Point], window: Side, depths: Plane<Int>) -> List<List<Po
   layers
 }
 
+// The windows of each separate hole, which are joined by steps of one cell. No hole's cell is under
+// windows of two groups, so how one group is matched makes no difference to another's costs.
+pub fn Holes.groups(self) -> List<List<Point>> {
+  var is_left = Plane.filled(@area, false), groups = List<List<Point>>()
+  for corner in @windows { is_left.set(corner, true) }
+  for corner in @windows {
+    if is_left.at(corner) { groups.push(take_joined(corner, edit is_left)) }
+  }
+
+  groups
+}
+
+fn take_joined(first: Point, edit is_left: Plane<Bool>) -> List<Point> {
+  var joined: List<Point> = [first], done = 0
+  is_left.set(first, false)
+  while done < joined.size {
+    around = window_at(joined[done], 1).grown(1)
+    around.each_point(near => {
+      if is_left.get(near) != true { return }
+      is_left.set(near, false)
+      joined.push(near)
+    })
+
+    done += 1
+  }
+
+  joined
+}
+
 // How many steps each cell is from one that isn't a hole, where a step may be diagonal. One sweep
 // down and one up are enough for that. If there are only holes, it's counted from the first.
 fn depths_of(marks: Plane<Mark>, area: Rect, holes: [Point]) -> Plane<Int> {

@@ -56,3 +56,18 @@ test "each window that touches a hole is in the layer of its deepest cell" (
     expect holes.layers[(try depths.max()) - 1].has(corner)
   }
 }
+
+fn group_sizes(rows: [Str], window: Side) -> List<Int> {
+  holes = Holes.of(marks_of(rows), window) else return []
+  holes.groups().map(group => group.size)
+}
+
+test "holes are separate if a window fits between them" {
+  expect group_sizes([".#..#.", "......"], 2) == [2, 2]
+  expect group_sizes([".#.#..", "......"], 2) == [4]
+  expect group_sizes(["#..", "...", "..#"], 2) == [2]
+}
+
+test "a hole is one group however it winds, and one inside it is another" {
+  expect group_sizes(["#.#.#", "#...#", "#####"], 1) == [9, 1]
+}
