@@ -85,3 +85,15 @@ test "one window that's infinitely far from the rest doesn't outvote them" {
   expect winner_of([2, 9, 9, 9, 9, 9, 9, 9, 9], same_or_never) == 9
   expect winner_of([2, 13, 10, 11, 9, 12], near_or_never) == 11
 }
+
+fn near_or(a: Int, b: Int, penalty: F64) -> Distance {
+  if (a - b).abs() <= 5 { apart(a, b) } else { penalty }
+}
+
+test "two windows don't outvote seven, if the largest float stands for never" {
+  expect winner_of([2, 2, 9, 9, 9, 9, 9, 9, 9], near_or(_, _, F64.max_value())) == 9
+}
+
+test "one window that's very far from the rest doesn't hide which of them is in the middle" {
+  expect winner_of([2, 13, 10, 11, 9, 12], near_or(_, _, each(1e9, 1e30))) == 11
+}

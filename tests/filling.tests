@@ -170,6 +170,24 @@ fn wrong_cells(filled: Filled<Int>, whole: Grid<Int>) -> Int {
   whole.area().points().count(cell => filled.grid.get(cell) != whole.get(cell))
 }
 
+const statue_tile = 9
+
+fn statue_differs(a: Int, b: Int, penalty: F64) -> Distance {
+  if a != b and (a == statue_tile or b == statue_tile) { penalty } else { differ(a, b) }
+}
+
+// The windows over the statue pay the penalty, whichever way the hole is filled.
+test "a tile that's like no other doesn't spoil the deep hole beside it" {
+  statue = Point { x: 19, y: 19 }
+  whole = Grid.filled_by(64, 64, at => if at == statue { statue_tile } else { tartan_at(at) })
+  var grid = copy whole, rng = random.new(each(0..2))
+  grid.erase(Rect.sized(20, 20, 24, 24))
+  grid.forbid_where((at, _) => at == statue)
+  penalty = each(1.0, 1e30, F64.max_value(), F64.infinity())
+  filled = fill(grid, statue_differs(_, _, penalty), () => rng.next(), window: 3)
+  expect wrong_cells(filled, whole) == 0
+}
+
 test "deep holes are filled soundly, whether or not the halved grids have a source" {
   var grid = Grid.filled_by(21, 15, static_at), rng = random.new(1)
   grid.erase(Rect.sized(0, 0, each(9, 14, 17, 18), each(11, 15)))
