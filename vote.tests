@@ -97,3 +97,14 @@ test "two windows don't outvote seven, if the largest float stands for never" {
 test "one window that's very far from the rest doesn't hide which of them is in the middle" {
   expect winner_of([2, 13, 10, 11, 9, 12], near_or(_, _, each(1e9, 1e30))) == 11
 }
+
+type Value = Int where 2 <= it <= 17
+
+// A penalty of a million outweighs all the other distances, and adds to them with no rounding.
+test "how large a penalty is makes no difference, once it outweighs the rest" (
+  proposed: [Value; 9],
+) {
+  values = proposed.map(value => Int(value))
+  penalty = each(1e17, 1e30, F64.max_value(), F64.infinity())
+  expect winner_of(values, near_or(_, _, penalty)) == winner_of(values, near_or(_, _, 1e6))
+}
