@@ -34,8 +34,10 @@
 - A hole gets the value that's nearest to all that its windows' matches propose. If some distances
   are infinite, it gets the one that's infinitely far from the fewest, and then nearest to the rest.
 - If any hole is deep, each is filled twice, and keeps the fill whose windows cost less in total. If
-  they tie, as when both totals are infinite, it's the one that was grown from the rim. Holes that
-  are less than a window apart count as one.
+  some costs are infinite, that's the fill with the fewest of those, and then the lower sum of the
+  rest. A tie goes to the one that was grown from the rim. Holes that are less than a window apart
+  count as one.
+- In both of those choices the sums are exact, so a huge distance doesn't drown the small ones.
 - A fill never copies from a cell that it filled. In its result those cells are known, so a second
   fill may copy them, and forbidden cells are still forbidden.
 - A fill changes its grid between passes, so rule 1 doesn't apply from one of its rounds to the next.

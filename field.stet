@@ -1,4 +1,5 @@
 // The field of matches, and the PatchMatch steps that make it better.
+import ./balance { Balance }
 import ./geometry { Point, Rect, is_in_window, window_at }
 import ./grid { Side }
 import ./matcher { Distance, Matcher, Measure }
@@ -50,7 +51,12 @@ pub fn Field.total_cost(self) -> Distance {
 
 // Whether some windows' matches cost less here than in another field.
 internal fn Field.is_better_than(self, other: Field, corners: [Point]) -> Bool {
-  corners.sum(corner => @match_of(corner).cost) < corners.sum(corner => other.match_of(corner).cost)
+  var balance = Balance.new()
+  for corner in corners {
+    balance.weigh(@match_of(corner).cost, other.match_of(corner).cost)
+  }
+
+  balance.is_ours_lower()
 }
 
 // The regions that moved together, largest first. Each matched window is in exactly one.

@@ -3,6 +3,7 @@
 // PatchMatch is usually followed by an average of the proposed values, but tiles have no average,
 // and a filled value has to be a copy. So the winner is the proposal that's nearest to all the
 // others.
+import ./balance { Balance }
 import ./field { Field }
 import ./geometry { Point }
 import ./matcher { Matcher }
@@ -18,22 +19,34 @@ pub fn vote<T: Owned>(cell: Point, field: Field, matcher: Matcher<T>) -> Point? 
   }
 
   proposals = proposals_for(cell, field)
-  if proposals.size == 1 { return proposals[0].origin }
-  (try proposals.min_by(candidate => remoteness(candidate.origin, proposals, matcher))).origin
-}
-
-// How many windows propose a value that's infinitely far from this cell's, and the sum of the
-// distances to the rest. In a single sum, one such window could make every proposal tie.
-fn remoteness<T: Owned>(origin: Point, proposals: [Proposal], matcher: Matcher<T>) -> (Int, F64) {
-  values = matcher.source.values
-  value = values.at(origin)
-  var opposed = 0, total = 0.0
-  for other in proposals {
-    distance = matcher.distance(value, values.at(other.origin))
-    if distance.is_finite() { total += F64(other.votes) * distance } else { opposed += other.votes }
+  var best = (try proposals.first()).origin
+  for rival in proposals[1..] {
+    if is_nearer(rival.origin, best, proposals, matcher) { best = rival.origin }
   }
 
-  (opposed, total)
+  best
+}
+
+// Whether one source cell is nearer than another to all that the windows propose.
+fn is_nearer<T: Owned>(
+  ours: Point,
+  theirs: Point,
+  proposals: [Proposal],
+  matcher: Matcher<T>,
+) -> Bool {
+  values = matcher.source.values
+  (our_value, their_value) = (values.at(ours), values.at(theirs))
+  var balance = Balance.new()
+  for proposal in proposals {
+    proposed = values.at(proposal.origin)
+    balance.weigh(
+      matcher.distance(our_value, proposed),
+      matcher.distance(their_value, proposed),
+      proposal.votes,
+    )
+  }
+
+  balance.is_ours_lower()
 }
 
 // Neighbors mostly move together, so there are far fewer proposals than windows.
