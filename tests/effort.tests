@@ -1,5 +1,6 @@
 // That `passes` and `rounds` reach the search, whichever call they're given to.
-import patchmatch { Distance, Grid, Rect, fill, fill_from, match_between, match_within }
+import arrays
+import patchmatch { Distance, Grid, Rect, Side, fill, fill_from, match_between, match_within }
 import random
 import ./model { gap, static_at }
 
@@ -51,6 +52,25 @@ test "the windows inside the rim get their passes too" {
   four_on_rim = draws_of(call, 1) - draws_of(call, 0)
   four_inside = draws_of(call, 0, rounds: 1) - draws_of(call, 0)
   expect draws_of(call, 1, hole: 3) - draws_of(call, 0, hole: 3) == 3 * four_on_rim + four_inside
+}
+
+// How many more random numbers a fill asks for with one pass than with none, and with one round.
+fn extra_draws(target: Grid<Int>, window: Side) -> (Int, Int) {
+  source = Grid.filled_by(window, window, _ => 0)
+  [plain, passed, refined] = arrays.map([(0, 0), (1, 0), (0, 1)], ((passes, rounds)) => {
+    var rng = Counter {}
+    _ = fill_from(target, source, unlike, () => rng.next(), window, passes, rounds)
+    Int(rng.count)
+  })
+
+  (passed - plain, refined - plain)
+}
+
+test "the rim gets more passes, even if only a thin strip is known" {
+  var target = Grid.filled_by(9, 3, _ => 0)
+  target.erase(Rect.sized(0, each(2, 1), 9, 3))
+  (per_pass, per_round) = extra_draws(target, 3)
+  expect per_pass == 5 * per_round
 }
 
 test "filling a grid from itself is the same as filling it, at any effort" {
