@@ -1,8 +1,10 @@
 // That `passes` and `rounds` reach the search, whichever call they're given to.
 import arrays
-import patchmatch { Distance, Grid, Rect, Side, fill, fill_from, match_between, match_within }
+import patchmatch {
+  Distance, Grid, Point, Rect, Side, fill, fill_from, match_between, match_within,
+}
 import random
-import ./model { gap, static_at }
+import ./model { Window, cells_of, gap, static_at, windows_of }
 
 type Call = match_within | match_between | fill | fill_from
 
@@ -71,6 +73,31 @@ test "the rim gets more passes, even if only a thin strip is known" {
   target.erase(Rect.sized(0, each(2, 1), 9, 3))
   (per_pass, per_round) = extra_draws(target, 3)
   expect per_pass == 5 * per_round
+}
+
+type Spot = Int where 0 <= it < 72
+
+// Every window has a known cell, so it draws one number in each of its passes.
+test "whatever is known, the windows that reach least far into a hole get five times the passes" (
+  spots: List<Spot>,
+  window: Window,
+) {
+  var target = Grid.filled_by(9, 8, _ => 0)
+  known = target.area()
+    .points()
+    .filter(at => spots.has(at.y * 9 + at.x) or (at.x % window == 0 and at.y % window == 0))
+
+  target.erase_where((at, _) => not known.has(at))
+  reaches = windows_of(target, window)
+    .filter_map(corner => cells_of(corner, window).map(cell => depth_of(cell, known)).max())
+    .filter(reach => reach > 0)
+
+  on_rim = reaches.count(reach => reach == reaches.min())
+  expect extra_draws(target, window) == (reaches.size + 4 * on_rim, reaches.size)
+}
+
+fn depth_of(cell: Point, known: [Point]) -> Int {
+  known.map(at => max((at.x - cell.x).abs(), (at.y - cell.y).abs())).min() else panic("none known")
 }
 
 test "filling a grid from itself is the same as filling it, at any effort" {
