@@ -29,6 +29,8 @@ fn Canvas.blank<T: Owned + Copy>(job: Job<T>) -> Canvas<T> {
 pub fn Canvas.grown<T: Owned + Copy>(job: Job<T>, random: fn() -> u64) -> Canvas<T> {
   claim result.is_finished(job)
 
+  // The first layers are empty if so little is known that every window reaches far into a hole.
+  rim = job.holes.layers.find_where(layer => not layer.is_empty())
   var canvas = Canvas.blank(job)
   for depth, layer in job.holes.layers {
     invariant canvas.is_faithful(job)
@@ -38,7 +40,7 @@ pub fn Canvas.grown<T: Owned + Copy>(job: Job<T>, random: fn() -> u64) -> Canvas
       canvas.field.assign(corner, matcher.sources.pick(random), matcher)
     }
 
-    passes = if depth == 0 { rim_factor * job.effort.passes } else { job.effort.passes }
+    passes = if depth == rim { rim_factor * job.effort.passes } else { job.effort.passes }
     for pass in 0..passes {
       canvas.field.pass(layer, Direction.of_pass(pass), matcher, random)
     }
