@@ -1,4 +1,4 @@
-import patchmatch { Distance, Grid, Point, Rect, match_between, match_within }
+import patchmatch { Distance, Grid, Point, Rect, fill_from, match_between, match_within }
 import random
 import ./model { Sketch, Window, cost_of, drawn, gap, static_at, windows_of }
 
@@ -38,6 +38,22 @@ test "a good guess spreads to every window of a copied piece" {
   var rng = random.new(each(0..5))
   field = match_between(target, source, gap, () => rng.next(), window: 4).field
   expect field.area().points().all(corner => field.get(corner)?.source == corner.plus(offset))
+}
+
+fn mismatch(a: Point, b: Point) -> Distance {
+  if a == b { 0.0 } else { 1.0 }
+}
+
+// The generator is stuck on the middle window's source, and a pass only carries that one way.
+test "passes take turns in direction, in a search, on a fill's rim and in its rounds" {
+  source = Grid.filled_by(80, 3, point => point)
+  var target = copy source
+  target.erase(Rect.sized(0, 1, 80, 1))
+  expect match_between(target, source, mismatch, () => 40, 3, passes: 2).field.regions().size == 1
+
+  (passes, rounds) = each((1, 0), (0, 2))
+  expect fill_from(target, source, mismatch, () => 40, 3, passes, rounds).grid.cells()
+    == source.cells()
 }
 
 fn apart(a: Point, b: Point) -> Distance { F64((a.x - b.x).abs() + (a.y - b.y).abs()) }
