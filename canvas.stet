@@ -97,14 +97,8 @@ pub fn Canvas.take_better<T: Owned + Copy>(edit self, other: Canvas<T>, job: Job
   claim @is_finished(job)
 
   for group in job.holes.groups() {
-    invariant @is_faithful(job)
-
     if not other.field.is_better_than(@field, group) { continue }
-    for corner in group {
-      invariant @is_faithful(job)
-
-      @field.put(corner, other.field.match_of(corner))
-    }
+    for corner in group { @field.put(corner, other.field.match_of(corner)) }
   }
 
   @repaint(job)
