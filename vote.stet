@@ -20,14 +20,33 @@ pub fn vote<T: Owned>(cell: Point, field: Field, matcher: Matcher<T>) -> Point? 
 
   proposals = proposals_for(cell, field)
   var best = (try proposals.first()).origin
+  if proposals.size == 1 { return best }
+
+  // Exact sums are slow, so they only settle what the rounded ones can't.
+  var best_total = rounded_total(best, proposals, matcher)
   for rival in proposals[1..] {
-    if is_nearer(rival.origin, best, proposals, matcher) { best = rival.origin }
+    total = rounded_total(rival.origin, proposals, matcher)
+    if is_clearly_lower(best_total, total) { continue }
+    if is_clearly_lower(total, best_total) or is_nearer(rival.origin, best, proposals, matcher) {
+      best = rival.origin
+      best_total = total
+    }
   }
 
   best
 }
 
-// Whether one source cell is nearer than another to all that the windows propose.
+// The sum of the distances from a source cell to all that the windows propose.
+fn rounded_total<T: Owned>(origin: Point, proposals: [Proposal], matcher: Matcher<T>) -> F64 {
+  values = matcher.source.values
+  value = values.at(origin)
+  proposals.sum(other => F64(other.votes) * matcher.distance(value, values.at(other.origin)))
+}
+
+// No term is negative, so rounding moves a sum of a billion terms by less than this margin.
+fn is_clearly_lower(total: F64, other: F64) -> Bool { total * (1.0 + 1e-6) < other }
+
+// Whether one source cell is nearer than another to all that the windows propose, by exact sums.
 fn is_nearer<T: Owned>(
   ours: Point,
   theirs: Point,
