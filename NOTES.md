@@ -8,6 +8,15 @@
   other, and whose matches are at exactly the same offset.
 - **May a forbidden cell be looked at?** Yes. It's a known cell that mustn't be a source, so it's
   still compared when its own window looks for a match, and a fill leaves it as it is.
+- **Should a window look past a cell that nothing matches?** Here its cost is a plain sum, so one
+  infinite or huge distance makes all its matches tie. A hole of one cell between two such tiles
+  was filled wrongly for 68 seeds in 100. A cost could count those cells apart from the sum of the
+  rest, but it would no longer be a single number.
+- **Should a search match a window that's all holes?** Here it gets any source, at a cost of 0. So
+  a large hole shows up in `regions()` as groups that moved together, like a cloned piece. Leaving
+  those windows out would be an exception to rules 3 and 7.
+- **Should a fill refuse a window of 1?** Here it's accepted, and the holes get arbitrary cells of
+  the source, since nothing is compared. Refusing it would be an exception to rule 9.
 
 ## Rules that must always hold
 1. While my grids stay the same, another pass never makes any window's match worse.
@@ -25,7 +34,6 @@
 - A grid has at least one cell, and its cells have to make its width times its height.
 - A rectangle that's erased or forbidden may hang over the grid's edge. Forbidding a hole leaves it
   a hole.
-- A window that's all holes has nothing to compare, so a search gives it any source, at a cost of 0.
 - When two matches tie, a window takes the offset of a neighbor that the pass has already visited.
   So a match may move in a pass without getting better, and flat ground forms large regions.
 - A region's bounds cover its windows' cells, so the bounds of two regions may overlap. Regions of

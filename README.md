@@ -36,7 +36,9 @@ demo/main.stet mends a tile map and a height map, and finds a cloned piece. Buil
   cells that stay as they are but mustn't be copied.
 - **A distance** from a cell to a source cell. It's a named function that returns a `Distance`, which
   is an F64 of 0 or more. It may be infinite, and your function panics if it's negative or NaN. To
-  give it a setting, pass `my_distance(_, _, setting)`.
+  give it a setting, pass `my_distance(_, _, setting)`. For cells that mustn't stand in for each
+  other, a penalty such as 1e6 works better than infinity or 1e30. If a window has a cell that's
+  that far from every source, all its matches cost the same, and it may get any of them.
 - **Random numbers,** as a closure that returns a u64. The same numbers give the same answer.
 
 ## What you can ask for
@@ -92,9 +94,10 @@ slow/importer.sh tries that from a separate project, so run it after changing a 
   about marks take `Rect.has` at its word.
 - That what lies in a hole is never compared, and changes no part of any call's answer.
 - Which `Problem` a refusal gives, a field's `total_cost`, and the regions' order and bounds.
-- That `passes` and `rounds` are all made, and that a pass tries its neighbors' offsets and random
-  sources. The proofs would also hold of a pass that did nothing.
-- Which of its windows' proposals a hole gets, and that the better of two fills is kept.
+- That `passes` and `rounds` are all made, in alternate directions, and that a pass tries its
+  neighbors' offsets and random sources. The proofs would also hold of a pass that did nothing.
+- Which of its windows' proposals a hole gets, and that each separate hole keeps the better of its
+  two fills.
 - That the matches and fills are good. PatchMatch is a random search, and may miss the best match.
   A thin line can break in a hole that's many windows deep.
 - That a call ends without a panic. Indexes and sums are checked at run time, and so are that a
