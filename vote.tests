@@ -108,3 +108,11 @@ test "how large a penalty is makes no difference, once it outweighs the rest" (
   penalty = each(1e17, 1e30, F64.max_value(), F64.infinity())
   expect winner_of(values, near_or(_, _, penalty)) == winner_of(values, near_or(_, _, 1e6))
 }
+
+// Near 1e16 a float's steps are of 2, so a sum's rounding depends on the order of its terms.
+test "rounding can't put two close totals in the wrong order" {
+  for digits in 0..4096 {
+    values = [17] + List.filled_by(6, place => 2 + digits / 4.pow(place) % 4)
+    expect winner_of(values, near_or(_, _, 1e16)) == winner_of(values, near_or(_, _, 1e6))
+  }
+}
