@@ -1,5 +1,4 @@
 // That `passes` and `rounds` reach the search, whichever call they're given to.
-import arrays
 import patchmatch {
   Distance, Grid, Point, Rect, Side, fill, fill_from, match_between, match_within,
 }
@@ -58,14 +57,16 @@ test "the windows inside the rim get their passes too" {
 
 // How many more random numbers a fill asks for with one pass than with none, and with one round.
 fn extra_draws(target: Grid<Int>, window: Side) -> (Int, Int) {
-  source = Grid.filled_by(window, window, _ => 0)
-  [plain, passed, refined] = arrays.map([(0, 0), (1, 0), (0, 1)], ((passes, rounds)) => {
-    var rng = Counter {}
-    _ = fill_from(target, source, unlike, () => rng.next(), window, passes, rounds)
-    Int(rng.count)
-  })
+  plain = draws_to_fill(target, window, 0, 0)
+  (draws_to_fill(target, window, 1, 0) - plain, draws_to_fill(target, window, 0, 1) - plain)
+}
 
-  (passed - plain, refined - plain)
+// The source has just one window, so each try for a better match draws one number.
+fn draws_to_fill(target: Grid<Int>, window: Side, passes: Size, rounds: Size) -> Int {
+  source = Grid.filled_by(window, window, _ => 0)
+  var rng = Counter {}
+  _ = fill_from(target, source, unlike, () => rng.next(), window, passes, rounds)
+  Int(rng.count)
 }
 
 test "the rim gets more passes, even if only a thin strip is known" {
