@@ -1,4 +1,4 @@
-import patchmatch { Field, Grid, Point, Rect, fill, match_between, match_within }
+import patchmatch { Distance, Field, Grid, Point, Rect, fill, match_between, match_within }
 import random
 import ./model { Sketch, Window, cells_of, drawn, gap, static_at }
 
@@ -67,4 +67,57 @@ test "flat ground, where every match ties, moves in a few large regions" {
   (target, source) = (Grid.filled_by(12, 12, _ => 1), Grid.filled_by(60, 60, _ => 1))
   var rng = random.new(each(0..5))
   expect match_between(target, source, gap, () => rng.next(), window: 3).field.regions().size <= 4
+}
+
+fn squared_gap(a: Int, b: Int) -> Distance { F64((a - b) * (a - b)) }
+
+// The corners of the windows that are in regions, a row at a time.
+fn in_regions(field: Field) -> List<Point> {
+  field.regions().flat_map(region => region.windows).sorted_by(at => (at.y, at.x))
+}
+
+test "a target of nothing but holes is matched at no cost, and has no regions" {
+  source = Grid.filled_by(12, 12, static_at)
+  var target = copy source, rng = random.new(1)
+  target.erase(target.area())
+  field = match_between(target, source, squared_gap, () => rng.next(), window: 3).field
+  expect target.area().points().count(corner => field.get(corner) is not none) == 100
+  expect field.total_cost() == 0.0 and field.regions().is_empty()
+}
+
+test "a window of holes doesn't join the regions on either side of it" {
+  source = Grid.filled_by(9, 3, at => at.x)
+  var target = copy source, rng = random.new(each(1..=5))
+  target.erase(Rect.sized(3, 0, 3, 3))
+  regions = match_between(target, source, squared_gap, () => rng.next(), 3, 20).field.regions()
+  expect regions.map(region => (region.offset, region.windows, region.bounds)) == [
+    (Point { x: 0, y: 0 }, Rect.sized(0, 0, 3, 1).points(), Rect.sized(0, 0, 5, 3)),
+    (Point { x: 0, y: 0 }, Rect.sized(4, 0, 3, 1).points(), Rect.sized(4, 0, 5, 3)),
+  ]
+}
+
+const patch = Rect.sized(8, 8, 5, 5)
+
+test "the windows inside a hole are matched but in no region, however many passes are made" {
+  var grid = Grid.filled_by(20, 20, static_at), rng = random.new(1)
+  grid.erase(patch)
+  var search = match_within(grid, squared_gap, () => rng.next(), window: 3)
+  search.improve(() => rng.next(), passes: each(0, 1))
+  windows = Rect.sized(0, 0, 18, 18).points()
+  expect windows.all(corner => search.field.get(corner) is not none)
+  expect in_regions(search.field) == windows.filter(at => not Rect.sized(8, 8, 3, 3).has(at))
+}
+
+test "windows of forbidden cells are in regions" {
+  var grid = Grid.filled_by(20, 20, static_at), rng = random.new(1)
+  grid.forbid(patch)
+  expect in_regions(match_within(grid, squared_gap, () => rng.next(), window: 3).field)
+    == Rect.sized(0, 0, 18, 18).points()
+}
+
+test "so are the windows inside a hole that has been filled" {
+  var grid = Grid.filled_by(20, 20, static_at), rng = random.new(1)
+  grid.erase(patch)
+  expect in_regions(fill(grid, squared_gap, () => rng.next(), window: 3).field)
+    == Rect.sized(6, 6, 7, 7).points()
 }
