@@ -1,13 +1,24 @@
 import patchmatch { Distance, Field, Grid, Point, Rect, fill, match_between, match_within }
 import random
-import ./model { Sketch, Window, cells_of, drawn, gap, static_at }
+import ./model { Sketch, Window, cells_of, drawn, gap, static_at, windows_of }
 
 fn is_beside(a: Point, b: Point) -> Bool { (a.x - b.x).abs() + (a.y - b.y).abs() == 1 }
 
-fn expect_regions(field: Field) {
+// The corners of the windows that are in regions, a row at a time.
+fn in_regions(field: Field) -> List<Point> {
+  field.regions().flat_map(region => region.windows).sorted_by(at => (at.y, at.x))
+}
+
+// The windows that have a cell that's known or forbidden.
+fn showing_windows(grid: Grid<Int>, window: Size) -> List<Point> {
+  windows_of(grid, window)
+    .filter(corner => cells_of(corner, window).any(cell => grid.mark_at(cell) != :hole))
+}
+
+// Checks that the regions are made of just these windows.
+fn expect_regions(field: Field, corners: [Point]) {
   regions = field.regions()
-  corners = field.area().points().filter(corner => field.get(corner) is not none)
-  expect regions.flat_map(region => region.windows).sorted_by(at => (at.y, at.x)) == corners
+  expect in_regions(field) == corners
   expect regions
     .map(region => (-region.windows.size, region.windows[0].y, region.windows[0].x))
     .is_sorted()
@@ -28,7 +39,7 @@ fn expect_regions(field: Field) {
   }
 }
 
-test "regions are the joined groups of windows with one offset" (
+test "regions are the joined groups of windows that show something and have one offset" (
   sketch: Sketch,
   window: Window,
   seed: u8,
@@ -39,7 +50,21 @@ test "regions are the joined groups of windows with one offset" (
     return
   }
 
-  expect_regions(field)
+  expect_regions(field, showing_windows(grid, window))
+}
+
+test "so they are between two grids, where it's the target's holes that count" (
+  sketches: (Sketch, Sketch),
+  window: Window,
+  seed: u8,
+) {
+  (target, source) = (drawn(sketches.0), drawn(sketches.1))
+  var rng = random.new(seed)
+  var search = match_between(target, source, gap, () => rng.next(), window, 0) catch _ { return }
+  for _ in 0..3 {
+    expect_regions(search.field, showing_windows(target, window))
+    search.improve(() => rng.next())
+  }
 }
 
 test "so they are in a fill's field, which has gaps between its holes" (
@@ -48,7 +73,8 @@ test "so they are in a fill's field, which has gaps between its holes" (
   seed: u8,
 ) {
   var rng = random.new(seed)
-  expect_regions(fill(drawn(sketch), gap, () => rng.next(), window, 1, 1).field catch _ { return })
+  field = fill(drawn(sketch), gap, () => rng.next(), window, 1, 1).field catch _ { return }
+  expect_regions(field, field.area().points().filter(corner => field.get(corner) is not none))
 }
 
 test "a cloned piece and its original are the two largest regions" {
@@ -70,11 +96,6 @@ test "flat ground, where every match ties, moves in a few large regions" {
 }
 
 fn squared_gap(a: Int, b: Int) -> Distance { F64((a - b) * (a - b)) }
-
-// The corners of the windows that are in regions, a row at a time.
-fn in_regions(field: Field) -> List<Point> {
-  field.regions().flat_map(region => region.windows).sorted_by(at => (at.y, at.x))
-}
 
 test "a target of nothing but holes is matched at no cost, and has no regions" {
   source = Grid.filled_by(12, 12, static_at)
