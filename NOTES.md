@@ -12,9 +12,6 @@
   infinite or huge distance makes all its matches tie. A hole of one cell between two such tiles
   was filled wrongly for 68 seeds in 100. A cost could count those cells apart from the sum of the
   rest, but it would no longer be a single number.
-- **Should a search match a window that's all holes?** Here it gets any source, at a cost of 0. So
-  a large hole shows up in `regions()` as groups that moved together, like a cloned piece. Leaving
-  those windows out would be an exception to rules 3 and 7.
 - **Should a fill refuse a window of 1?** Here it's accepted, and the holes get arbitrary cells of
   the source, since nothing is compared. Refusing it would be an exception to rule 9.
 
@@ -26,7 +23,8 @@
 5. A fill leaves no hole, and each filled value is an exact copy of the cell that's recorded as its
    origin, which is neither a hole nor forbidden. The match of a window over the hole leads there.
 6. Whatever was lying in a hole has no effect on the answer.
-7. Each matched window is in exactly one region, with the neighbors that moved as it did.
+7. In a search, a window that's all holes is in no region. Every other matched window, and every
+   window of a fill's field, is in exactly one, with those of its neighbors that moved as it did.
 8. Erasing and forbidding mark the cells that I asked for, and no others.
 9. A call is only refused if it can't be done.
 
@@ -36,6 +34,7 @@
   a hole.
 - When two matches tie, a window takes the offset of a neighbor that the pass has already visited.
   So a match may move in a pass without getting better, and flat ground forms large regions.
+- In a search, a window that's all holes still gets a match, at a cost of 0.
 - A region's bounds cover its windows' cells, so the bounds of two regions may overlap. Regions of
   one size are in the order of their first windows, a row at a time.
 - Filling a grid that has no holes returns it as it is, with an empty field, whatever the window.

@@ -55,7 +55,7 @@ a little larger than the smallest pattern that matters. A window of 1 gives a fi
 | `filled.grid`, `filled.origin(cell)` | The grid with no holes, and the source cell that a value was copied from. |
 | `search.field`, `filled.field` | The matches. A fill's field has only the windows that touched a hole. |
 | `field.get(corner)`, `field.offset(corner)`, `field.total_cost()` | A window's source and cost, how far it moved, and the sum of all costs. A cost is the sum of the distances over the window's cells, apart from its holes. |
-| `field.regions()` | The groups of neighboring windows that have one offset, largest first. |
+| `field.regions()` | The groups of neighboring windows that have one offset, largest first. In a search, a window that's all holes shows nothing, so it's in none. |
 
 Matching and filling fail with a `Problem` if the window doesn't fit, if no window is free of holes
 and forbidden cells, or if some window has no source far enough away.
@@ -86,8 +86,9 @@ slow/importer.sh tries that from a separate project, so run it after changing a 
   that's recorded as its origin, and that cell is neither a hole nor forbidden.
 - A fill's field has exactly the windows that touched a hole, with their real costs on the filled
   grid. Each origin is where the match of a window that covers the hole puts that cell.
-- Each matched window is in exactly one region. A region's windows are joined and have its offset,
-  and it has every neighbor of theirs that has that offset too.
+- In a search, a window that's all holes is in no region. Every other matched window, in a search or
+  a fill, is in exactly one. A region's windows are joined and have its offset, and it has every
+  neighbor of theirs that has that offset too, apart from those that are all holes.
 
 ## What's only tested
 - That `Grid.filled_by` puts each value in the right cell, and which cells a `Rect` has. The claims

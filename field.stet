@@ -12,13 +12,23 @@ import ./sources { Sources, below }
 pub data Match { source: Point, cost: Distance }
 
 // A match for each window, which is named by its top left corner.
-pub type Field { pub readonly window: Side, internal matches: Plane<Match?> }
+pub type Field {
+  pub readonly window: Side,
+  internal matches: Plane<Match?>,
+  // Which windows are all holes. A fill's field is about the filled grid, so it has none.
+  internal all_holes: Plane<Bool>?,
+}
 
-internal fn Field.unmatched(area: Rect, window: Side) -> Field {
+internal fn Field.unmatched(
+  area: Rect,
+  window: Side,
+  take all_holes: Plane<Bool>? = none,
+) -> Field {
   claim result.window == window and result.area() == area
+  claim identical(result.all_holes, old all_holes)
   claim every corner: Point { result.get(corner) is none }
 
-  Field { window, matches: Plane<Match?>.filled(area, none) }
+  Field { window, matches: Plane<Match?>.filled(area, none), all_holes }
 }
 
 // A rectangle that has the corner of every matched window.
@@ -38,6 +48,12 @@ internal fn Field.match_of(self, corner: Point) -> Match {
 
 // How far a window's source is from it.
 pub fn Field.offset(self, corner: Point) -> Point? { (try @get(corner)).source.minus(corner) }
+
+// Whether a window is all holes. It shows nothing, so its match says nothing of how the ground
+// moved.
+internal fn Field.is_blank(self, corner: Point) -> Bool {
+  @all_holes is some(plane) and plane.area.has(corner) and plane.at(corner)
+}
 
 // The sum of all the matches' costs.
 pub fn Field.total_cost(self) -> Distance {
@@ -59,7 +75,8 @@ internal fn Field.is_better_than(self, other: Field, corners: [Point]) -> Bool {
   balance.is_ours_lower()
 }
 
-// The regions that moved together, largest first. Each matched window is in exactly one.
+// The regions that moved together, largest first. Each matched window is in exactly one, unless
+// it's a search's window that's all holes, which is in none.
 pub fn Field.regions(self) -> List<Region> {
   claim are_regions_of(result, self)
 
@@ -230,7 +247,7 @@ spec fn may_replace<T: Owned>(corner: Point, now: Match, was: Match, matcher: Ma
 
 // The same windows are matched as before, and each by a match that may replace its old one.
 internal spec fn Field.is_step_from<T: Owned>(self, before: Field, matcher: Matcher<T>) -> Bool {
-  @window == before.window and @area() == before.area() and every corner: Point {
+  @has_layout_of(before) and every corner: Point {
     match before.get(corner) {
       some(was) => @get(corner) is some(now) and may_replace(corner, now, was, matcher)
       none => @get(corner) is none
@@ -239,7 +256,11 @@ internal spec fn Field.is_step_from<T: Owned>(self, before: Field, matcher: Matc
 }
 
 internal spec fn Field.differs_only_at(self, corner: Point, before: Field) -> Bool {
-  @window == before.window
-    and @area() == before.area()
+  @has_layout_of(before)
     and every other: Point { other == corner or identical(@get(other), before.get(other)) }
+}
+
+// Nothing differs but the matches.
+spec fn Field.has_layout_of(self, other: Field) -> Bool {
+  @window == other.window and @area() == other.area() and identical(@all_holes, other.all_holes)
 }

@@ -1,7 +1,7 @@
 // A search for every window's match, on grids that stay as they are.
 import ./field { Direction, Field, has_true_cost }
-import ./geometry { Point, is_apart }
-import ./sources { is_clear }
+import ./geometry { Point, is_apart, is_in_window }
+import ./sources { is_clear, windows_where_all }
 import ./grid { Grid, Side }
 import ./matcher { Distance, Matcher }
 import ./problem { Problem }
@@ -20,6 +20,12 @@ pub type Search<T: Owned> {
       @matcher.is_allowed(corner, found.source) and has_true_cost(corner, found, @matcher)
     }
   }
+  // The windows that the regions leave out are just those that are all holes.
+  claim every corner: Point {
+    if @field.get(corner) is not none {
+      @field.is_blank(corner) == is_all_holes(@matcher.target, corner, @field.window)
+    }
+  }
 
 // Guesses a source for every window of the target.
 internal fn Search.guess(
@@ -36,7 +42,8 @@ internal fn Search.guess(
 
   matcher = Matcher.new(target, source, distance, window, min_shift)
   area = target.area().corners(window)
-  var field = Field.unmatched(area, window)
+  all_holes = windows_where_all(target.marks, target.area(), window, mark => mark == :hole)
+  var field = Field.unmatched(area, window, all_holes)
   corners = area.points()
   for done, corner in corners {
     invariant every i in 0..done { field.get(corners[i]) is not none }
@@ -87,6 +94,12 @@ internal spec fn can_match<T: Owned>(
         is_clear(source.marks, from, window) and is_apart(from, corner, min_shift)
       }
     }
+  }
+}
+
+spec fn is_all_holes<T: Owned>(grid: Grid<T>, corner: Point, window: Int) -> Bool {
+  every cell: Point {
+    if is_in_window(cell, corner, window) { grid.mark_at(cell) == :hole }
   }
 }
 
