@@ -6,7 +6,7 @@
 import ./balance { Balance }
 import ./field { Field }
 import ./geometry { Point }
-import ./matcher { Matcher }
+import ./matcher { Distance, Matcher }
 
 // A source cell, and how many windows propose it.
 type Proposal { origin: Point, votes: Int }
@@ -23,48 +23,54 @@ pub fn vote<T: Owned>(cell: Point, field: Field, matcher: Matcher<T>) -> Point? 
   if proposals.size == 1 { return best }
 
   // Exact sums are slow, so they only settle what the rounded ones can't.
-  var best_total = rounded_total(best, proposals, matcher)
+  var best_gaps = List<Distance>(), gaps = List<Distance>()
+  var best_total = measure_gaps(best, proposals, matcher, F64.infinity(), edit best_gaps)
   for rival in proposals[1..] {
-    total = rounded_total(rival.origin, proposals, matcher)
+    total = measure_gaps(rival.origin, proposals, matcher, best_total, edit gaps)
     if is_clearly_lower(best_total, total) { continue }
-    if is_clearly_lower(total, best_total) or is_nearer(rival.origin, best, proposals, matcher) {
+    if is_clearly_lower(total, best_total) or is_nearer(gaps, best_gaps, proposals) {
       best = rival.origin
       best_total = total
+      swap(edit gaps, edit best_gaps)
     }
   }
 
   best
 }
 
-// The sum of the distances from a source cell to all that the windows propose.
-fn rounded_total<T: Owned>(origin: Point, proposals: [Proposal], matcher: Matcher<T>) -> F64 {
+// Lists the distances from a source cell to each proposal, and returns their rounded sum over all
+// the votes. It stops early if the sum is clearly above `limit`.
+fn measure_gaps<T: Owned>(
+  origin: Point,
+  proposals: [Proposal],
+  matcher: Matcher<T>,
+  limit: F64,
+  edit gaps: List<Distance>,
+) -> F64 {
   values = matcher.source.values
   value = values.at(origin)
-  proposals.sum(other => F64(other.votes) * matcher.distance(value, values.at(other.origin)))
+  var total = 0.0
+  gaps.clear()
+  gaps.reserve(proposals.size)
+  for proposal in proposals {
+    gap = matcher.distance(value, values.at(proposal.origin))
+    gaps.push(gap)
+    total += F64(proposal.votes) * gap
+    if is_clearly_lower(limit, total) { break }
+  }
+
+  total
 }
 
 // No term is negative, so rounding moves a sum of a billion terms by less than this margin.
 fn is_clearly_lower(total: F64, other: F64) -> Bool { total * (1.0 + 1e-6) < other }
 
-// Whether one source cell is nearer than another to all that the windows propose, by exact sums.
-fn is_nearer<T: Owned>(
-  ours: Point,
-  theirs: Point,
-  proposals: [Proposal],
-  matcher: Matcher<T>,
-) -> Bool {
-  values = matcher.source.values
-  (our_value, their_value) = (values.at(ours), values.at(theirs))
+// Whether one source cell is nearer than another to all that the windows propose, by exact sums of
+// their distances to each proposal.
+fn is_nearer(ours: [Distance], theirs: [Distance], proposals: [Proposal]) -> Bool {
+  if ours == theirs { return false }
   var balance = Balance.new()
-  for proposal in proposals {
-    proposed = values.at(proposal.origin)
-    balance.weigh(
-      matcher.distance(our_value, proposed),
-      matcher.distance(their_value, proposed),
-      proposal.votes,
-    )
-  }
-
+  for i, proposal in proposals { balance.weigh(ours[i], theirs[i], proposal.votes) }
   balance.is_ours_lower()
 }
 
