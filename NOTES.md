@@ -45,6 +45,8 @@
   rest. A tie goes to the one that was grown from the rim. Holes that are less than a window apart
   count as one.
 - In both of those choices the sums are exact, so a huge distance doesn't drown the small ones.
+- A deep hole's second fill starts from smaller grids, which get all the `passes` and a third of the
+  `rounds`, rounded up.
 - A fill never copies from a cell that it filled. In its result those cells are known, so a second
   fill may copy them, and forbidden cells are still forbidden.
 - A fill changes its grid between passes, so rule 1 doesn't apply from one of its rounds to the next.

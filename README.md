@@ -65,6 +65,22 @@ of 4000 by 3000, a hole of 50 by 50 takes 0.4 s to fill, and one of 500 by 500 t
 time goes by the number of windows that touch a hole, so scattered holes cost more than one of the
 same area.
 
+## Thin lines in deep holes
+A line along a row or a column is carried across a hole equally well on an odd one or an even one.
+It can still break if the hole is many windows deep and has little ground around it. These are the
+times that a road came back exactly, for 20 seeds, in a map of 200 by 140 with a hole of 80 by 80 at
+(60, 30):
+
+| The road | Exact fills |
+|-|-|
+| On any row from 30 to 87 | 19 or 20 |
+| On a row from 88 to 109, toward the hole's lower edge | 9 to 18 |
+| On column 88 or 89, with only 30 cells of it on each side of the hole | 0 |
+| At 45 degrees | 2 to 11 |
+
+A road at 45 degrees does better with more ground around the hole, but there it still matters which
+diagonal it lies on. In a map of 200 by 200 with a hole of 60 by 60, it was 13 to 20.
+
 ## What's proved
 These are about calls that don't panic or run forever. They hold for any distance and any random
 numbers. The proofs are checked for cells of Int, and some also for F64 and Char. Your own
@@ -95,11 +111,12 @@ slow/importer.sh tries that from a separate project, so run it after changing a 
   about marks take `Rect.has` at its word.
 - That what lies in a hole is never compared, and changes no part of any call's answer.
 - Which `Problem` a refusal gives, a field's `total_cost`, and the regions' order and bounds.
-- That `passes` and `rounds` are all made, in alternate directions, and that a pass tries its
-  neighbors' offsets and random sources. The proofs would also hold of a pass that did nothing.
+- That `passes` and `rounds` are all made at full size, in alternate directions, and that a pass tries
+  its neighbors' offsets and random sources. The proofs would also hold of a pass that did nothing.
 - Which of its windows' proposals a hole gets, and that each separate hole keeps the better of its
   two fills.
 - That the matches and fills are good. PatchMatch is a random search, and may miss the best match.
-  A thin line can break in a hole that's many windows deep.
+  That includes all that's said above about thin lines. test/roads.sh tries roads on rows and columns
+  near the middle of that hole, and allows 3 misses in 20.
 - That a call ends without a panic. Indexes and sums are checked at run time, and so are that a
   distance is 0 or more, and that a fill has matched a window before it relies on it.

@@ -8,7 +8,7 @@ import ./job { Effort, Job }
 import ./matcher { Distance, Measure }
 import ./plane { Plane }
 import ./problem { Problem }
-import ./scales { halved }
+import ./scales { block_distance, blocks_over, in_blocks }
 import ./sources { has_clear_window, is_clear }
 
 pub type Filled<T: Owned> {
@@ -100,8 +100,9 @@ fn Filled.unchanged<T: Owned + Copy>(grid: Grid<T>, window: Side) -> Filled<T> {
 }
 
 // Growing from the rim carries thin lines and exact patterns across a hole, but it loses its way in
-// a deep one. Enlarging a coarse fill keeps the large shapes, but halving may drop a line. Neither
-// wins on every grid, so both are tried, and each hole keeps the one whose windows match better.
+// a deep one. Enlarging a coarse fill keeps the large shapes, but only moves by whole blocks.
+// Neither wins on every grid, so both are tried, and each hole keeps the one whose windows match
+// better.
 fn best_canvas<T: Owned + Copy>(job: Job<T>, coarse: Field?, random: fn() -> u64) -> Canvas<T> {
   claim result.is_finished(job)
 
@@ -115,13 +116,38 @@ fn best_canvas<T: Owned + Copy>(job: Job<T>, coarse: Field?, random: fn() -> u64
 
 // The matches that fill the halved grids, or none if those would be no help.
 fn coarse_field<T: Owned + Copy>(job: Job<T>, random: fn() -> u64) -> Field? {
-  window = job.matcher.sources.window
-  if job.holes.layers.size <= window / 2 + 1 { return none }
-  (target, source) = (halved(job.matcher.target), halved(job.matcher.source))
+  if job.is_deep() { field_in_blocks(job, 2, random) } else { none }
+}
 
-  // Halved grids may have no room for a window. The fill then goes on without them.
-  coarse = Job.new(target, source, job.matcher.distance, window, job.effort) catch _ { return none }
+// The matches that fill the job's grids in blocks of `side` by `side` cells.
+fn field_in_blocks<T: Owned + Copy>(job: Job<T>, side: Side, random: fn() -> u64) -> Field? {
+  matcher = job.matcher
+  window = matcher.sources.window
+
+  // Only the target's blocks near the holes are needed. They start at an even place, which is also
+  // where a block of the next size starts.
+  near = blocks_over(job.holes.area, side)
+    .grown(window)
+    .overlap(blocks_over(matcher.target.area(), side))
+  (x, y) = (near.left / 2, near.top / 2)
+  target = in_blocks(matcher.target, side, Rect { ..near, left: 2 * x, top: 2 * y })
+  source = in_blocks(matcher.source, side, blocks_over(matcher.source.area(), side))
+  distance = block_distance<T>(_, _, side, matcher.distance)
+
+  // Blocks are slower to compare than cells. Fewer rounds make up for that, and lose little, since
+  // the seams are mended again at the next size.
+  effort = Effort { ..job.effort, rounds: job.effort.rounds.ceil_div(3) }
+
+  // Smaller grids may have no room for a window. The fill then goes on without them.
+  coarse = Job.new(target, source, distance, window, effort) catch _ { return none }
 
   // allow(may-not-terminate): each call halves the grids, and a grid of one cell has one layer.
-  best_canvas(coarse, coarse_field(coarse, random), random).field
+  var coarser = if coarse.is_deep() { field_in_blocks(job, 2 * side, random) } else { none }
+
+  // The corners of `coarse` are counted from its first block, and those of a result from the
+  // grid's.
+  if edit coarser is some(field) { field.matches.shift(-x, -y) }
+  var found = best_canvas(coarse, coarser, random).field
+  found.matches.shift(2 * x, 2 * y)
+  found
 }

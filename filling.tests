@@ -19,9 +19,10 @@ fn contest_of(job: Job<Int>, seed: Int) -> Contest {
   Contest { grown: grown.field, enlarged: enlarged.field, kept: kept.field }
 }
 
-// Halving drops the lines of the first grid, and the second's squares are larger than the window.
+// The first grid's slanting lines slip between the diagonals of the blocks, and the second's
+// squares are larger than the window.
 fn lines_at(at: Point) -> Int {
-  if at.x % 4 == 1 or at.y % 4 == 1 { 9 } else { 0 }
+  if (at.x + at.y) % 4 == 1 { 9 } else { 0 }
 }
 
 fn squares_at(at: Point) -> Int { at.x / 8 % 2 + 2 * (at.y / 8 % 2) }

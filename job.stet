@@ -41,3 +41,6 @@ pub fn Job.new(
   holes = Holes.of(target.marks, window) else panic("there's nothing to fill")
   Job { matcher, holes, effort }
 }
+
+// Whether some hole is deep enough to be worth filling at half the size too.
+pub fn Job.is_deep(self) -> Bool { @holes.layers.size > @matcher.sources.window / 2 + 1 }

@@ -78,8 +78,8 @@ pub fn match_between<T: Owned>(
 //
 // The holes are first closed from the rim inward, with `passes` passes for each layer, and more for
 // the rim. Then come `rounds` rounds of refining, each of which makes one pass and chooses the
-// cells again. Deep holes are also filled at half the size, and each separate hole keeps the better
-// of its two fills.
+// cells again. Deep holes are also filled by way of smaller grids, and each separate hole keeps the
+// better of its two fills.
 pub fn fill<T: Owned + Copy>(
   grid: Grid<T>,
   take distance: fn(T, T) -> Distance,

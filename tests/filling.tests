@@ -139,6 +139,14 @@ test "shapes that are larger than the window are rebuilt, by way of smaller grid
   expect filled.grid.cells() == tartan.cells()
 }
 
+// The smaller grids have only the part of the target that's near the hole.
+test "so they are wherever the hole lies in a larger grid" {
+  tartan = Grid.filled_by(120, 104, tartan_at)
+  var grid = copy tartan, rng = random.new(1)
+  grid.erase(Rect.sized(each(61, 66, 71), each(50, 55), 24, 24))
+  expect fill(grid, gap, () => rng.next(), window: 3, rounds: 2).grid.cells() == tartan.cells()
+}
+
 // The source's squares are out of step with the target's, so the halved target would mislead.
 test "so they are from another grid" {
   tartan = Grid.filled_by(40, 40, tartan_at)
@@ -153,9 +161,17 @@ fn mesh_at(at: Point) -> Int {
   if at.x % 4 == 1 or at.y % 4 == 1 { 5 } else { 6 }
 }
 
-// The tartan needs the smaller grids, and halving drops the mesh's lines.
+fn hatching_at(at: Point) -> Int {
+  if (at.x + at.y) % 4 == 1 { 5 } else { 6 }
+}
+
+// The tartan needs the smaller grids, which show the mesh but not the hatching.
 test "two holes that need different fills are both rebuilt" {
-  whole = Grid.filled_by(128, 64, at => if at.x < 64 { tartan_at(at) } else { mesh_at(at) })
+  is_hatched = each(false, true)
+  whole = Grid.filled_by(128, 64, at => {
+    if at.x < 64 { tartan_at(at) } else if is_hatched { hatching_at(at) } else { mesh_at(at) }
+  })
+
   var grid = copy whole, rng = random.new(each(0..3))
   grid.erase(Rect.sized(20, 20, 24, 24))
   grid.erase(Rect.sized(84, 20, 24, 24))

@@ -83,7 +83,7 @@ fn static_around(hole: Rect) -> Grid<Int> {
   grid
 }
 
-// A halved cell stands for a block of four, which an edge at an odd place cuts through.
+// A smaller grid's cell stands for a block of cells, which an edge at an odd place cuts through.
 test "nor does it when the holes are deep enough to be filled at smaller scales" {
   (x, y) = each((0, 0), (3, 2), (4, 5), (11, 9))
   (target, source) =
