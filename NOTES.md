@@ -1,19 +1,7 @@
 # Notes
 
 ## Open questions about the spec
-- **How far away is "elsewhere"?** In a smooth grid, a window's best match is the same window moved
-  by one cell, which tells nobody anything. So within one grid a match doesn't overlap its window,
-  unless the caller asks for a smaller `min_shift`. It's never the window itself.
-- **What does "moved together" mean?** Here it's windows that are side by side, or one above the
-  other, and whose matches are at exactly the same offset.
-- **May a forbidden cell be looked at?** Yes. It's a known cell that mustn't be a source, so it's
-  still compared when its own window looks for a match, and a fill leaves it as it is.
-- **Should a window look past a cell that nothing matches?** Here its cost is a plain sum, so one
-  infinite or huge distance makes all its matches tie. A hole of one cell between two such tiles
-  was filled wrongly for 68 seeds in 100. A cost could count those cells apart from the sum of the
-  rest, but it would no longer be a single number.
-- **Should a fill refuse a window of 1?** Here it's accepted, and the holes get arbitrary cells of
-  the source, since nothing is compared. Refusing it would be an exception to rule 9.
+None.
 
 ## Rules that must always hold
 1. While my grids stay the same, another pass never makes any window's match worse.
@@ -32,6 +20,12 @@
 - A grid has at least one cell, and its cells have to make its width times its height.
 - A rectangle that's erased or forbidden may hang over the grid's edge. Forbidding a hole leaves it
   a hole.
+- Within one grid, "elsewhere" means that a match doesn't overlap its window, unless the caller asks
+  for a smaller `min_shift`. It's never the window itself.
+- Windows "moved together" if they're side by side, or one above the other, at exactly one offset.
+- A forbidden cell is compared when its own window looks for a match, but it's never copied.
+- A window's cost is a plain sum, so one infinite or huge distance makes all its matches tie.
+- A fill accepts a window of 1. Nothing is then compared, so the holes get arbitrary source cells.
 - When two matches tie, a window takes the offset of a neighbor that the pass has already visited.
   So a match may move in a pass without getting better, and flat ground forms large regions.
 - In a search, a window that's all holes still gets a match, at a cost of 0.
@@ -45,6 +39,8 @@
   rest. A tie goes to the one that was grown from the rim. Holes that are less than a window apart
   count as one.
 - In both of those choices the sums are exact, so a huge distance doesn't drown the small ones.
+- Whether a thin line lies on an odd or an even row or column doesn't decide how well it's carried
+  across a hole.
 - A deep hole's second fill starts from smaller grids, which get all the `passes` and a third of the
   `rounds`, rounded up.
 - A fill never copies from a cell that it filled. In its result those cells are known, so a second
