@@ -15,6 +15,10 @@ None.
    window of a fill's field, is in exactly one, with those of its neighbors that moved as it did.
 8. Erasing and forbidding mark the cells that I asked for, and no others.
 9. A call is only refused if it can't be done.
+10. A fill's report lists exactly the bad joins of the grid that I get. If it's empty, every filled
+    cell fits all its neighbors.
+11. Giving a rule for joins never leaves a separate hole with more bad joins than it would have had
+    without it. One that would have had none gets the same values and origins.
 
 ## Other rules that a user would notice
 - A grid has at least one cell, and its cells have to make its width times its height.
@@ -32,8 +36,9 @@ None.
 - A region's bounds cover its windows' cells, so the bounds of two regions may overlap. Regions of
   one size are in the order of their first windows, a row at a time.
 - Filling a grid that has no holes returns it as it is, with an empty field, whatever the window.
-- A hole gets the value that's nearest to all that its windows' matches propose. If some distances
-  are infinite, it gets the one that's infinitely far from the fewest, and then nearest to the rest.
+- Joins aside, a hole gets the value that's nearest to all that its windows' matches propose. If some
+  distances are infinite, it gets the one that's infinitely far from the fewest, and then nearest to
+  the rest.
 - If any hole is deep, each is filled twice, and keeps the fill whose windows cost less in total. If
   some costs are infinite, that's the fill with the fewest of those, and then the lower sum of the
   rest. A tie goes to the one that was grown from the rim. Holes that are less than a window apart
@@ -46,3 +51,10 @@ None.
 - A fill never copies from a cell that it filled. In its result those cells are known, so a second
   fill may copy them, and forbidden cells are still forbidden.
 - A fill changes its grid between passes, so rule 1 doesn't apply from one of its rounds to the next.
+- A join is two cells side by side, or one above the other. It's bad if at least one of them was
+  filled and the rule refuses it. The rule is never given what lay in a hole.
+- With a rule, fewer bad joins come before a lower cost, and before the value that a hole's windows
+  would choose. Bad joins add nothing to a cost, and are never a reason to refuse a fill.
+- In rule 11 too, holes that are less than a window apart count as one.
+- A rule from a sample allows just the pairs that are joined in it, in that order and direction. A
+  pair with a hole in it shows nothing, and forbidden cells count.
