@@ -5,6 +5,7 @@ import ./geometry { Point, Rect }
 import ./grid { Grid, Side }
 import ./holes { touches_hole }
 import ./job { Effort, Job }
+import ./joins { Join, JoinRule, bad_joins_in }
 import ./matcher { Distance, Measure }
 import ./plane { Plane }
 import ./problem { Problem }
@@ -16,6 +17,9 @@ pub type Filled<T: Owned> {
   pub readonly grid: Grid<T>,
   // The matches of the windows that touched a hole, with their costs on the filled grid.
   pub readonly field: Field,
+  // The joins that have a filled cell and that the rule refuses, a row at a time, with across
+  // before down. It's empty if there was no rule.
+  pub readonly bad_joins: List<Join>,
   origins: Plane<Point?>,
 }
 
@@ -66,6 +70,7 @@ internal fn Filled.of<T: Owned + Copy>(
   random: fn() -> u64,
   window: Side,
   effort: Effort,
+  take fits: JoinRule<T>?,
 ) -> Filled<T> fails Problem {
   claim succeeds == can_fill(target, source, window)
   claim if succeeds { result.is_fill_of(target, source, window) }
@@ -86,7 +91,13 @@ internal fn Filled.of<T: Owned + Copy>(
     Measure { ..job.matcher.measure(), target: grid },
     Measure { target: grid, source, distance: old distance, window },
   )
-  Filled { grid, origins, field }
+  bad_joins: List<Join> = if fits is some(rule) {
+    bad_joins_in(job.holes.area, grid, target, rule)
+  } else {
+    []
+  }
+
+  Filled { grid, origins, field, bad_joins }
 }
 
 fn Filled.unchanged<T: Owned + Copy>(grid: Grid<T>, window: Side) -> Filled<T> {
@@ -96,7 +107,12 @@ fn Filled.unchanged<T: Owned + Copy>(grid: Grid<T>, window: Side) -> Filled<T> {
   }
 
   nowhere = Rect.sized(0, 0, 0, 0)
-  Filled { grid, field: Field.unmatched(nowhere, window), origins: Plane.new(nowhere, []) }
+  Filled {
+    grid,
+    field: Field.unmatched(nowhere, window),
+    bad_joins: [],
+    origins: Plane.new(nowhere, []),
+  }
 }
 
 // Growing from the rim carries thin lines and exact patterns across a hole, but it loses its way in

@@ -12,6 +12,7 @@ import ./filling
 import ./geometry
 import ./grid as grids
 import ./job { Effort }
+import ./joins
 import ./matcher { Measure }
 import ./problem
 import ./regions
@@ -32,6 +33,10 @@ pub type Region = regions.Region
 pub type Search<T: Owned> = search.Search<T>
 pub type Filled<T: Owned> = filling.Filled<T>
 pub type Problem = problem.Problem
+
+pub type Join = joins.Join
+pub type JoinDirection = joins.JoinDirection
+pub type JoinRule<T: Owned> = joins.JoinRule<T>
 
 // Matches every window of a grid to one elsewhere in that grid. A match is at least `min_shift`
 // cells to the side of its window, or above or below it. By default that's the window's size, so
@@ -80,6 +85,8 @@ pub fn match_between<T: Owned>(
 // the rim. Then come `rounds` rounds of refining, each of which makes one pass and chooses the
 // cells again. Deep holes are also filled by way of smaller grids, and each separate hole keeps the
 // better of its two fills.
+//
+// `fits` says which cells may be neighbors. The result lists the joins that break that rule.
 pub fn fill<T: Owned + Copy>(
   grid: Grid<T>,
   take distance: fn(T, T) -> Distance,
@@ -87,6 +94,7 @@ pub fn fill<T: Owned + Copy>(
   window: Side = 7,
   passes: Size = 6,
   rounds: Size = 8,
+  take fits: JoinRule<T>? = none,
 ) -> Filled<T> fails Problem {
   claim succeeds == filling.can_fill(grid, grid, window)
   claim if succeeds { result.is_fill_of(grid, grid, window) }
@@ -99,7 +107,7 @@ pub fn fill<T: Owned + Copy>(
     })
   }
 
-  Filled.of(grid, grid, distance, random, window, Effort { passes, rounds })
+  Filled.of(grid, grid, distance, random, window, Effort { passes, rounds }, fits)
 }
 
 // Fills the holes of `target` with copies of the cells of `source`, which may have another size.
@@ -111,6 +119,7 @@ pub fn fill_from<T: Owned + Copy>(
   window: Side = 7,
   passes: Size = 6,
   rounds: Size = 8,
+  take fits: JoinRule<T>? = none,
 ) -> Filled<T> fails Problem {
   claim succeeds == filling.can_fill(target, source, window)
   claim if succeeds { result.is_fill_of(target, source, window) }
@@ -123,5 +132,5 @@ pub fn fill_from<T: Owned + Copy>(
     })
   }
 
-  Filled.of(target, source, distance, random, window, Effort { passes, rounds })
+  Filled.of(target, source, distance, random, window, Effort { passes, rounds }, fits)
 }

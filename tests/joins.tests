@@ -1,0 +1,99 @@
+// Fills that are given a rule for joins.
+import patchmatch {
+  Distance, Filled, Grid, Join, JoinDirection, JoinRule, Point, Rect, fill, fill_from,
+}
+import random
+import ./model { Sketch, Window, drawn, gap, placeholder }
+
+fn differ(a: Int, b: Int) -> Distance {
+  if a == b { 0.0 } else { 1.0 }
+}
+
+fn across(x: Int, y: Int) -> Join { Join { cell: Point { x, y }, direction: :across } }
+
+fn down(x: Int, y: Int) -> Join { Join { cell: Point { x, y }, direction: :down } }
+
+// A grid of some width, with a hole wherever a cell is `placeholder`.
+fn grid_of(width: Int, cells: [Int]) -> Grid<Int> {
+  var grid = Grid.new(width, cells.size / width, cells)
+  grid.erase_where((_, value) => value == placeholder)
+  grid
+}
+
+fn counts_up(first: Int, second: Int, direction: JoinDirection) -> Bool {
+  direction == :across and second == first + 1
+}
+
+fn always_says(_: Int, _: Int, _: JoinDirection, answer: Bool) -> Bool { answer }
+
+test "a rule for joins across refuses every join of a column" {
+  target = grid_of(1, [1, placeholder, placeholder, placeholder, 5])
+  var rng = random.new(each(1..=20))
+  filled =
+    fill_from(target, grid_of(1, [3, 5, 2, 1, 4]), differ, () => rng.next(), 1, fits: counts_up)
+  expect filled.bad_joins == [down(0, 0), down(0, 1), down(0, 2), down(0, 3)]
+}
+
+test "a hole that can't be closed is filled, and a join of two known cells isn't reported" {
+  var source = grid_of(2, [2, 7]), rng = random.new(each(1..=20))
+  source.forbid_where((_, value) => value == 2)
+  target = grid_of(4, [1, placeholder, 3, 9])
+  filled = fill_from(target, source, differ, () => rng.next(), 1, fits: counts_up)
+  expect filled.grid.cells() == [1, 7, 3, 9]
+  expect filled.bad_joins == [across(0, 0), across(1, 0)]
+}
+
+test "bad joins are listed a row at a time, with forbidden cells and none past the edge" {
+  var grid = Grid.filled_by(5, 5, _ => 0), rng = random.new(1)
+  grid.erase(Rect.sized(1, 0, 1, 2))
+  grid.forbid(Rect.sized(0, 1, 1, 1))
+  filled = fill(grid, differ, () => rng.next(), 3, fits: always_says(_, _, _, false))
+  expect filled.grid.cells().all(value => value == 0)
+  expect filled.bad_joins
+    == [across(0, 0), across(1, 0), down(1, 0), across(0, 1), across(1, 1), down(1, 1)]
+}
+
+test "with no rule, or no holes, no join is bad" {
+  var grid = Grid.filled_by(5, 5, at => at.x), rng = random.new(1)
+  expect fill(grid, differ, () => rng.next(), fits: always_says(_, _, _, false)).bad_joins == []
+  grid.erase(Rect.sized(0, 0, 2, 2))
+  expect fill(grid, differ, () => rng.next(), 3).bad_joins == []
+}
+
+// Any rule at all for a sketch's four values.
+type Allowed = [Bool; 32]
+
+fn is_listed(first: Int, second: Int, direction: JoinDirection, allowed: Allowed) -> Bool {
+  if first == placeholder or second == placeholder { panic("the rule was given a placeholder") }
+  allowed[16 * Int(direction) + 4 * first + second]
+}
+
+// The ticket's words, as slow code.
+fn bad_joins_of(filled: Grid<Int>, target: Grid<Int>, fits: JoinRule<Int>) -> List<Join> {
+  var bad = List<Join>()
+  for cell in target.area().points() {
+    for (x, y, direction) in [(1, 0, JoinDirection.across), (0, 1, :down)] {
+      next = cell.plus(Point { x, y })
+      if not target.area().has(next) { continue }
+      if target.mark_at(cell) != :hole and target.mark_at(next) != :hole { continue }
+      first = filled.get(cell) else panic("a hole was left")
+      second = filled.get(next) else panic("a hole was left")
+      if not fits(first, second, direction) { bad.push(Join { cell, direction }) }
+    }
+  }
+
+  bad
+}
+
+test "the report has exactly the bad joins, whatever the rule" (
+  sketches: (Sketch, Sketch),
+  allowed: Allowed,
+  window: Window,
+  seed: u8,
+) {
+  (target, source) = (drawn(sketches.0), drawn(sketches.1))
+  fits = is_listed(_, _, _, allowed)
+  var rng = random.new(seed)
+  filled = fill_from(target, source, gap, () => rng.next(), window, 1, 1, fits) catch _ { return }
+  expect filled.bad_joins == bad_joins_of(filled.grid, target, fits)
+}
