@@ -16,6 +16,7 @@ import ./joins
 import ./matcher { Measure }
 import ./problem
 import ./regions
+import ./samples
 import ./search
 
 pub type Point = geometry.Point
@@ -133,4 +134,10 @@ pub fn fill_from<T: Owned + Copy>(
   }
 
   Filled.of(target, source, distance, random, window, Effort { passes, rounds }, fits)
+}
+
+// A rule for joins that allows just the pairs of values that are joined somewhere in `sample`, in
+// that order and direction. A pair with a hole in it shows nothing, and forbidden cells count.
+pub fn rule_from<T: Owned + Copy + Key>(sample: Grid<T>) -> JoinRule<T> {
+  samples.rule_from(sample)
 }

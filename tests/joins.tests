@@ -1,6 +1,6 @@
 // Fills that are given a rule for joins.
 import patchmatch {
-  Distance, Filled, Grid, Join, JoinDirection, JoinRule, Point, Rect, fill, fill_from,
+  Distance, Filled, Grid, Join, JoinDirection, JoinRule, Point, Rect, fill, fill_from, rule_from,
 }
 import random
 import ./model { Sketch, Window, drawn, gap, placeholder }
@@ -96,4 +96,37 @@ test "the report has exactly the bad joins, whatever the rule" (
   var rng = random.new(seed)
   filled = fill_from(target, source, gap, () => rng.next(), window, 1, 1, fits) catch _ { return }
   expect filled.bad_joins == bad_joins_of(filled.grid, target, fits)
+}
+
+// All that a rule allows of the values from 0 to 7 and the placeholder.
+fn pairs_allowed(fits: JoinRule<Int>, direction: JoinDirection) -> List<(Int, Int)> {
+  Rect.sized(placeholder, placeholder, 9, 9)
+    .points()
+    .map(pair => (pair.y, pair.x))
+    .filter(((first, second)) => fits(first, second, direction))
+}
+
+test "a sample's rule allows the pairs that it shows, apart from those with a hole" {
+  var sample = grid_of(3, [1, 2, 3, 4, 5, 6])
+  sample.erase_where((_, value) => value == 3)
+  sample.forbid_where((_, value) => value == 4)
+  fits = rule_from(sample)
+  expect pairs_allowed(fits, :across) == [(1, 2), (4, 5), (5, 6)]
+  expect pairs_allowed(fits, :down) == [(1, 4), (2, 5)]
+}
+
+test "so does any sample's" (sketch: Sketch) {
+  sample = drawn(sketch)
+  for (x, y, direction) in [(1, 0, JoinDirection.across), (0, 1, :down)] {
+    shown = sample.area().points().filter_map(cell => {
+      (Int(try sample.get(cell)), Int(try sample.get(cell.plus(Point { x, y }))))
+    })
+
+    expect Set.of(pairs_allowed(rule_from(sample), direction)) == Set.of(shown)
+  }
+}
+
+test "a rule outlives its sample, whose cells may be texts" {
+  fits = rule_from(Grid<Text>.new(2, 1, ["sea", "shore"]))
+  expect fits("sea", "shore", :across) and not fits("shore", "sea", :across)
 }
