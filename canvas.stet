@@ -6,7 +6,7 @@ import ./job { Job }
 import ./matcher { Measure }
 import ./plane { Plane }
 import ./scales { suggested_source }
-import ./vote { vote }
+import ./vote { proposals_for, vote }
 
 // The rim gets this many times the passes of another layer. It has no matched neighbors to start
 // from, and all the other layers build on it.
@@ -104,6 +104,36 @@ pub fn Canvas.take_better<T: Owned + Copy>(edit self, other: Canvas<T>, job: Job
   @repaint(job)
 }
 
+// Builds a canvas from matches and origins that nothing is proved of, and checks them as it goes.
+pub fn Canvas.rebuilt<T: Owned + Copy>(
+  job: Job<T>,
+  field: Field,
+  origins: Plane<Point?>,
+) -> Canvas<T> {
+  claim result.is_finished(job)
+
+  var canvas = Canvas.blank(job)
+  for corner in job.holes.windows {
+    found = field.match_of(corner)
+    if not job.matcher.sources.has(found.source) { panic("a window was matched to no source") }
+    canvas.field.put(corner, found)
+  }
+
+  for done, cell in job.holes.cells {
+    invariant canvas.is_faithful(job) and every i in 0..done {
+      canvas.grid.mark_at(job.holes.cells[i]) == :known and canvas.follows_field(job.holes.cells[i])
+    }
+
+    proposals = proposals_for(cell, canvas.field)
+    chosen = proposals.first_where(proposal => proposal.origin == origins.at(cell))
+      else panic("no match leads to a cell's origin")
+    canvas.paint_from(cell, chosen.origin, job)
+  }
+
+  canvas.update_costs(job)
+  canvas
+}
+
 // Gives a cell the value that its windows vote for.
 fn Canvas.paint<T: Owned + Copy>(edit self, cell: Point, job: Job<T>) {
   proved require @is_faithful(job) and job.matcher.target.mark_at(cell) == :hole
@@ -118,6 +148,23 @@ fn Canvas.paint<T: Owned + Copy>(edit self, cell: Point, job: Job<T>) {
   }
 
   origin = vote(cell, @field, job.matcher) else panic("no matched window covers a hole")
+  @paint_from(cell, origin, job)
+}
+
+// Gives a cell the value that one of its windows proposes.
+fn Canvas.paint_from<T: Owned + Copy>(edit self, cell: Point, origin: Point, job: Job<T>) {
+  proved require @field.leads_to(cell, origin)
+  proved require @is_faithful(job) and job.matcher.target.mark_at(cell) == :hole
+  claim @is_faithful(job) and @grid.mark_at(cell) == :known
+  claim identical(@field, old @field) and @follows_field(cell)
+  claim every other: Point {
+    other == cell or @grid.mark_at(other) == (old @grid).mark_at(other)
+  }
+
+  claim every other: Point {
+    if (old self).follows_field(other) { @follows_field(other) }
+  }
+
   @grid.put(cell, job.matcher.source.values.at(origin))
   @origins.set(cell, origin)
 }
@@ -134,6 +181,17 @@ fn Canvas.repaint<T: Owned + Copy>(edit self, job: Job<T>) {
 
     @paint(cell, job)
   }
+
+  @update_costs(job)
+}
+
+fn Canvas.update_costs<T: Owned + Copy>(edit self, job: Job<T>) {
+  proved require @is_faithful(job)
+  proved require every cell in job.holes.cells {
+    @grid.mark_at(cell) == :known and @follows_field(cell)
+  }
+
+  claim @is_finished(job)
 
   spec voters = @field
   matcher = job.matcher.with_target(@grid)

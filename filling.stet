@@ -7,6 +7,7 @@ import ./holes { touches_hole }
 import ./job { Effort, Job }
 import ./joins { Join, JoinRule, bad_joins_in }
 import ./matcher { Distance, Measure }
+import ./mending { mend }
 import ./plane { Plane }
 import ./problem { Problem }
 import ./scales { block_distance, blocks_over, in_blocks }
@@ -85,18 +86,17 @@ internal fn Filled.of<T: Owned + Copy>(
 
   if not target.has_holes() { return Filled.unchanged(target, window) }
   job = Job.new(target, source, distance, window, effort)
-  Canvas { grid, origins, field } = best_canvas(job, coarse_field(job, random), random)
+  var canvas = best_canvas(job, coarse_field(job, random), random), bad_joins = List<Join>()
+
+  // The rule plays no part until now, so a hole that needs no mending is filled as without it.
+  if fits is some(rule) { bad_joins = mend(edit canvas, job, rule, random) }
+
+  Canvas { grid, origins, field } = take canvas
   proof same_costs(
     field,
     Measure { ..job.matcher.measure(), target: grid },
     Measure { target: grid, source, distance: old distance, window },
   )
-  bad_joins: List<Join> = if fits is some(rule) {
-    bad_joins_in(job.holes.area, grid, target, rule)
-  } else {
-    []
-  }
-
   Filled { grid, origins, field, bad_joins }
 }
 

@@ -59,6 +59,16 @@ internal fn Rect.each_point(self, visit: fn(Point)) {
   }
 }
 
+internal fn Rect.any_point(self, test: fn(Point) -> Bool) -> Bool {
+  for y in @top..@bottom {
+    for x in @left..@right {
+      if test(Point { x, y }) { return true }
+    }
+  }
+
+  false
+}
+
 // The window of `side` by `side` cells that has this top left corner.
 internal fn window_at(corner: Point, side: Int) -> Rect {
   Rect { left: corner.x, top: corner.y, right: corner.x + side, bottom: corner.y + side }
@@ -67,6 +77,11 @@ internal fn window_at(corner: Point, side: Int) -> Rect {
 // The top left corners of the windows that fit inside this rectangle.
 internal fn Rect.corners(self, side: Int) -> Rect {
   Rect { ..self, right: @right - side + 1, bottom: @bottom - side + 1 }
+}
+
+// The top left corners of the windows that cover a cell.
+internal fn corners_over(cell: Point, side: Int) -> Rect {
+  window_at(Point { x: cell.x - side + 1, y: cell.y - side + 1 }, side)
 }
 
 internal spec fn is_in_window(cell: Point, corner: Point, side: Int) -> Bool {

@@ -1,5 +1,5 @@
 // Where a grid's holes are, and the order in which to close them.
-import ./geometry { Point, Rect, is_in_window, window_at }
+import ./geometry { Point, Rect, corners_over, is_in_window, window_at }
 import ./grid { Mark, Side }
 import ./plane { Plane }
 import ./sources { windows_where_all }
@@ -85,6 +85,23 @@ pub fn Holes.groups(self) -> List<List<Point>> {
   }
 
   groups
+}
+
+// The cells of each separate hole. No window and no join has cells of two of them.
+pub fn Holes.separate(self, window: Side) -> List<List<Point>> {
+  groups = @groups()
+  var group_at = Plane.filled(@area.corners(window), 0)
+  for index, group in groups {
+    for corner in group { group_at.set(corner, index) }
+  }
+
+  var holes = groups.map(_ => List<Point>())
+  for cell in @cells {
+    covering = corners_over(cell, window).overlap(group_at.area)
+    holes[group_at.at(Point { x: covering.left, y: covering.top })].push(cell)
+  }
+
+  holes
 }
 
 fn take_joined(first: Point, edit is_left: Plane<Bool>) -> List<Point> {

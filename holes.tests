@@ -71,3 +71,25 @@ test "holes are separate if a window fits between them" {
 test "a hole is one group however it winds, and one inside it is another" {
   expect group_sizes(["#.#.#", "#...#", "#####"], 1) == [9, 1]
 }
+
+test "each cell is in one separate hole, with all that are less than a window away" (
+  spots: List<Spot>,
+  window: Small,
+) {
+  marks = Plane.filled_by(Rect.sized(0, 0, 9, 8), at => {
+    if spots.has(at.y * 9 + at.x) { Mark.hole } else { :known }
+  })
+
+  holes = Holes.of(marks, window) else return
+  separate = holes.separate(window)
+  expect separate.sum(hole => hole.size) == holes.cells.size
+  expect holes.cells.all(cell => separate.any(hole => hole.has(cell)))
+  for hole in separate {
+    var reached: List<Point> = [hole[0]]
+    for _ in hole {
+      reached = holes.cells.filter(cell => reached.any(near => near.steps_to(cell) <= window))
+    }
+
+    expect reached == hole
+  }
+}

@@ -18,6 +18,23 @@ pub fn Join.other(self) -> Point {
   }
 }
 
+// A cell's four joins. At a grid's edge, some of them lead outside it.
+pub fn joins_of(cell: Point) -> [Join; 4] {
+  [
+    Join { cell: Point { ..cell, y: cell.y - 1 }, direction: :down },
+    Join { cell: Point { ..cell, x: cell.x - 1 }, direction: :across },
+    Join { cell, direction: :across },
+    Join { cell, direction: :down },
+  ]
+}
+
+// The joins of a separate hole's cells, once each.
+pub fn joins_around<T: Owned>(hole: [Point], target: Grid<T>) -> List<Join> {
+  hole.flat_map(cell => {
+    joins_of(cell).filter(join => join.cell == cell or target.mark_at(join.cell) != :hole)
+  })
+}
+
 // The bad joins of a fill of `target` that start in an area, a row at a time.
 pub fn bad_joins_in<T: Owned>(
   area: Rect,

@@ -87,7 +87,8 @@ pub fn match_between<T: Owned>(
 // cells again. Deep holes are also filled by way of smaller grids, and each separate hole keeps the
 // better of its two fills.
 //
-// `fits` says which cells may be neighbors. The result lists the joins that break that rule.
+// `fits` says which cells may be neighbors. The holes are first filled as they would be without it.
+// Then the joins that it refuses are mended, and the result lists any that are left.
 pub fn fill<T: Owned + Copy>(
   grid: Grid<T>,
   take distance: fn(T, T) -> Distance,

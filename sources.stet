@@ -136,6 +136,12 @@ pub fn Sources.pick(self, random: fn() -> u64) -> Point {
   Point { ..run.start, x: run.start.x + (rank - run.rank) }
 }
 
+// Picks any cell of any source.
+pub fn Sources.pick_cell(self, random: fn() -> u64) -> Point {
+  inside = Point { x: below(@window, random), y: below(@window, random) }
+  @pick(random).plus(inside)
+}
+
 // Picks a source that's at least `steps` from a point. It returns none only if there isn't one.
 pub fn Sources.pick_away_from(self, point: Point, steps: Int, random: fn() -> u64) -> Point? {
   claim if result is some(source) { @has(source) and is_apart(source, point, steps) }

@@ -9,7 +9,7 @@ import ./geometry { Point }
 import ./matcher { Distance, Matcher }
 
 // A source cell, and how many windows propose it.
-type Proposal { origin: Point, votes: Int }
+pub data Proposal { origin: Point, votes: Int }
 
 // Returns the source cell to copy, or none if no matched window covers the cell.
 pub fn vote<T: Owned>(cell: Point, field: Field, matcher: Matcher<T>) -> Point? {
@@ -19,13 +19,27 @@ pub fn vote<T: Owned>(cell: Point, field: Field, matcher: Matcher<T>) -> Point? 
   }
 
   proposals = proposals_for(cell, field)
-  var best = (try proposals.first()).origin
-  if proposals.size == 1 { return best }
+  nearest_of(proposals, proposals, matcher)
+}
+
+// The origin of the candidate that's nearest to all the proposals, or none if there are no
+// candidates. The earlier one wins a tie.
+pub fn nearest_of<T: Owned>(
+  candidates: [Proposal],
+  proposals: [Proposal],
+  matcher: Matcher<T>,
+) -> Point? {
+  claim if result is some(origin) {
+    any candidate in candidates { candidate.origin == origin }
+  }
+
+  var best = (try candidates.first()).origin
+  if candidates.size == 1 { return best }
 
   // Exact sums are slow, so they only settle what the rounded ones can't.
   var best_gaps = List<Distance>(), gaps = List<Distance>()
   var best_total = measure_gaps(best, proposals, matcher, F64.infinity(), edit best_gaps)
-  for rival in proposals[1..] {
+  for rival in candidates[1..] {
     total = measure_gaps(rival.origin, proposals, matcher, best_total, edit gaps)
     if is_clearly_lower(best_total, total) { continue }
     if is_clearly_lower(total, best_total) or is_nearer(gaps, best_gaps, proposals) {
@@ -75,7 +89,7 @@ fn is_nearer(ours: [Distance], theirs: [Distance], proposals: [Proposal]) -> Boo
 }
 
 // Neighbors mostly move together, so there are far fewer proposals than windows.
-fn proposals_for(cell: Point, field: Field) -> List<Proposal> {
+pub fn proposals_for(cell: Point, field: Field) -> List<Proposal> {
   claim are_proposed(result, cell, field)
 
   var proposals = List<Proposal>()

@@ -1,40 +1,12 @@
 import patchmatch { Distance, Filled, Grid, Point, Problem, Rect, fill, fill_from }
 import random
-import ./model { Sketch, Window, cells_of, cost_of, drawn, gap, is_clear, static_at, windows_of }
+import ./model { Sketch, Window, drawn, expect_sound, gap, is_clear, static_at, windows_of }
 
 fn expected_problem(target: Grid<Int>, source: Grid<Int>, window: Size) -> Problem? {
   if target.area().points().all(cell => target.mark_at(cell) != :hole) { return none }
   if windows_of(target, window).is_empty() { return :window_too_large }
   if windows_of(source, window).any(corner => is_clear(source, corner, window)) { return none }
   :no_source
-}
-
-fn expect_sound(filled: Filled<Int>, target: Grid<Int>, source: Grid<Int>, window: Size) {
-  expect filled.grid.area() == target.area()
-  for cell in target.area().points() {
-    if target.mark_at(cell) != :hole {
-      expect filled.grid.get(cell) == target.get(cell) and filled.origin(cell) is none
-      expect filled.grid.mark_at(cell) == target.mark_at(cell)
-      continue
-    }
-
-    origin = filled.origin(cell) else panic("a hole has no origin")
-    expect source.mark_at(origin) == :known and filled.grid.mark_at(cell) == :known
-    expect filled.grid.get(cell) == source.get(origin)
-    covering = cells_of(Point { x: cell.x - window + 1, y: cell.y - window + 1 }, window)
-    expect covering.any(corner => filled.field.offset(corner) == origin.minus(cell))
-  }
-
-  for corner in windows_of(target, window) {
-    touched = cells_of(corner, window).any(cell => target.mark_at(cell) == :hole)
-    expect (filled.field.get(corner) is not none) == touched
-    found = filled.field.get(corner) else continue
-    expect is_clear(source, found.source, window)
-    expect found.cost == cost_of(filled.grid, corner, source, found.source, window)
-  }
-
-  expect filled.field.regions().sum(region => region.windows.size)
-    == target.area().points().count(corner => filled.field.get(corner) is not none)
 }
 
 type Few = Int where 0 <= it <= 2

@@ -3,7 +3,7 @@ import patchmatch {
   Distance, Filled, Grid, Join, JoinDirection, JoinRule, Point, Rect, fill, fill_from, rule_from,
 }
 import random
-import ./model { Sketch, Window, drawn, gap, placeholder }
+import ./model { Sketch, Window, drawn, expect_sound, gap, placeholder, static_at }
 
 fn differ(a: Int, b: Int) -> Distance {
   if a == b { 0.0 } else { 1.0 }
@@ -25,6 +25,17 @@ fn counts_up(first: Int, second: Int, direction: JoinDirection) -> Bool {
 }
 
 fn always_says(_: Int, _: Int, _: JoinDirection, answer: Bool) -> Bool { answer }
+
+test "a row is filled so that it counts up" {
+  target = grid_of(5, [1, placeholder, placeholder, placeholder, 5])
+  var rng = random.new(each(1..=20))
+  filled =
+    fill_from(target, grid_of(5, [3, 5, 2, 1, 4]), differ, () => rng.next(), 1, fits: counts_up)
+  expect filled.grid.cells() == [1, 2, 3, 4, 5] and filled.bad_joins == []
+  for (x, from) in [(1, 2), (2, 0), (3, 4)] {
+    expect filled.origin(Point { x, y: 0 }) == Point { x: from, y: 0 }
+  }
+}
 
 test "a rule for joins across refuses every join of a column" {
   target = grid_of(1, [1, placeholder, placeholder, placeholder, 5])
@@ -85,7 +96,7 @@ fn bad_joins_of(filled: Grid<Int>, target: Grid<Int>, fits: JoinRule<Int>) -> Li
   bad
 }
 
-test "the report has exactly the bad joins, whatever the rule" (
+test "whatever the rule, a fill is sound and its report has exactly the bad joins" (
   sketches: (Sketch, Sketch),
   allowed: Allowed,
   window: Window,
@@ -96,6 +107,62 @@ test "the report has exactly the bad joins, whatever the rule" (
   var rng = random.new(seed)
   filled = fill_from(target, source, gap, () => rng.next(), window, 1, 1, fits) catch _ { return }
   expect filled.bad_joins == bad_joins_of(filled.grid, target, fits)
+  expect_sound(filled, target, source, window)
+}
+
+type Extent = Int where 1 <= it <= 3
+
+// The four holes are just a window apart, and three of them are at the grid's edge.
+test "a rule makes no separate hole worse, and leaves alone one that was right" (
+  refused: [u8; 3],
+  extent: Extent,
+  window: Extent,
+  seed: u8,
+) {
+  var allowed = [true; 32]
+  for pair in refused { allowed[pair % 32] = false }
+  fits = is_listed(_, _, _, allowed)
+  step = extent + window
+  holes =
+    Rect.sized(0, 0, 2, 2).points().map(at => Rect.sized(at.x * step, at.y * step, extent, extent))
+  grid = grid_of(14, Rect.sized(0, 0, 14, 11).points().map(at => {
+    if holes.any(hole => hole.has(at)) { placeholder } else { static_at(at) % 4 }
+  }))
+
+  var first = random.new(seed), second = random.new(seed)
+  plain = fill(grid, gap, () => first.next(), window, 1, 2)
+  ruled = fill(grid, gap, () => second.next(), window, 1, 2, fits)
+  expect_sound(ruled, grid, grid, window)
+  for hole in holes {
+    before = count_at(hole, bad_joins_of(plain.grid, grid, fits))
+    after = count_at(hole, bad_joins_of(ruled.grid, grid, fits))
+    expect after <= before
+    if after == before {
+      expect hole.points().all(cell => ruled.origin(cell) == plain.origin(cell))
+    }
+  }
+}
+
+fn count_at(hole: Rect, joins: [Join]) -> Int {
+  joins.count(join => hole.has(join.cell) or hole.has(join.other()))
+}
+
+// Only the source's last window counts up, and all four cells have to move there together.
+test "a grid that has just one window is mended by moving that window" {
+  target = grid_of(2, [placeholder; 4])
+  source = grid_of(5, [0, 0, 0, 2, 3, 0, 0, 0, 5, 6])
+  var rng = random.new(each(1..=10))
+  filled = fill_from(target, source, gap, () => rng.next(), 2, fits: counts_up)
+  expect filled.grid.cells() == [2, 3, 5, 6]
+  expect_sound(filled, target, source, 2)
+}
+
+test "a tile that would fit isn't used if it's in no source window" {
+  target = grid_of(3, [1, placeholder, 3, 0, 0, 0])
+  source = grid_of(5, [7, 7, placeholder, 2, placeholder, 7, 7, 7, 7, 7])
+  var rng = random.new(each(1..=10))
+  filled = fill_from(target, source, gap, () => rng.next(), 2, fits: counts_up)
+  expect filled.grid.cells()[1] == 7
 }
 
 // All that a rule allows of the values from 0 to 7 and the placeholder.

@@ -1,6 +1,6 @@
 // Small generated grids, and the spec's words as slow code that only reads a grid's cells and
 // marks.
-import patchmatch { Distance, Grid, Point, Rect }
+import patchmatch { Distance, Filled, Grid, Point, Rect }
 import random
 
 pub type Length = Int where 1 <= it <= 9
@@ -64,6 +64,34 @@ pub fn cost_of(
   }
 
   total
+}
+
+pub fn expect_sound(filled: Filled<Int>, target: Grid<Int>, source: Grid<Int>, window: Size) {
+  expect filled.grid.area() == target.area()
+  for cell in target.area().points() {
+    if target.mark_at(cell) != :hole {
+      expect filled.grid.get(cell) == target.get(cell) and filled.origin(cell) is none
+      expect filled.grid.mark_at(cell) == target.mark_at(cell)
+      continue
+    }
+
+    origin = filled.origin(cell) else panic("a hole has no origin")
+    expect source.mark_at(origin) == :known and filled.grid.mark_at(cell) == :known
+    expect filled.grid.get(cell) == source.get(origin)
+    covering = cells_of(Point { x: cell.x - window + 1, y: cell.y - window + 1 }, window)
+    expect covering.any(corner => filled.field.offset(corner) == origin.minus(cell))
+  }
+
+  for corner in windows_of(target, window) {
+    touched = cells_of(corner, window).any(cell => target.mark_at(cell) == :hole)
+    expect (filled.field.get(corner) is not none) == touched
+    found = filled.field.get(corner) else continue
+    expect is_clear(source, found.source, window)
+    expect found.cost == cost_of(filled.grid, corner, source, found.source, window)
+  }
+
+  expect filled.field.regions().sum(region => region.windows.size)
+    == target.area().points().count(corner => filled.field.get(corner) is not none)
 }
 
 // Cells from 0 to 255 with no pattern, so that a window only matches a copy of itself.

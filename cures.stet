@@ -1,0 +1,74 @@
+// Chooses a new origin for one of a bad join's cells, so that the two fit.
+import ./draft { Draft }
+import ./geometry { Point }
+import ./joins { Join, joins_of }
+import ./sources { below }
+import ./vote { Proposal, nearest_of, proposals_for }
+
+// How many source cells from anywhere are tried for a cell, each time.
+const random_origins = 16
+
+// `harm` is the weight of the joins that it breaks, less that of the ones that it mends.
+pub data Cure { cell: Point, origin: Point, harm: Int }
+
+// The cure that does the least harm, or none if no value was found that fits. A join weighs more
+// each time that it's been mended, so that a search doesn't go round in circles.
+pub fn best_cure<T: Owned + Copy>(
+  draft: Draft<T>,
+  join: Join,
+  times_mended: Map<Join, Int>,
+  random: fn() -> u64,
+) -> Cure? {
+  var cures =
+    [join.cell, join.other()].filter_map(cell => cure_at(draft, join, cell, times_mended, random))
+  if below(2, random) == 0 { cures.reverse() }
+  try cures.min_by(cure => cure.harm)
+}
+
+// Of the values that do the least harm, the cell gets the nearest to what its windows propose.
+fn cure_at<T: Owned + Copy>(
+  draft: Draft<T>,
+  join: Join,
+  cell: Point,
+  times_mended: Map<Join, Int>,
+  random: fn() -> u64,
+) -> Cure? {
+  if not draft.was_hole(cell) { return none }
+  proposals = proposals_for(cell, draft.canvas.field)
+  weighted = joins_of(cell).map(near => (near, 1 + (times_mended.get(near) else 0)))
+  var gentlest = List<Proposal>(), least = Int.max_value()
+  for candidate in proposals + other_candidates(draft, cell, random) {
+    origin = candidate.origin
+    if not draft.would_fit(join, cell, origin) { continue }
+    broken =
+      weighted.sum(((near, weight)) => if draft.would_fit(near, cell, origin) { 0 } else { weight })
+    if broken > least or not draft.can_place(cell, origin) { continue }
+    if broken < least { gentlest.clear() }
+    least = broken
+    gentlest.push(candidate)
+  }
+
+  origin = try nearest_of(gentlest, proposals, draft.job.matcher)
+  mended = weighted.sum(((near, weight)) => if draft.is_bad(near) { weight } else { 0 })
+  Cure { cell, origin, harm: least - mended }
+}
+
+// Source cells that are worth trying, though no window may vote for them.
+fn other_candidates<T: Owned + Copy>(
+  draft: Draft<T>,
+  cell: Point,
+  random: fn() -> u64,
+) -> List<Proposal> {
+  var origins = List<Point>()
+
+  // What lies beside a neighbor's origin is likely to fit that neighbor.
+  for join in joins_of(cell) {
+    neighbor = if join.cell == cell { join.other() } else { join.cell }
+    if not draft.was_hole(neighbor) { continue }
+    beside = draft.origin_of(neighbor).plus(cell.minus(neighbor))
+    if draft.job.matcher.source.mark_at(beside) == :known { origins.push(beside) }
+  }
+
+  for _ in 0..random_origins { origins.push(draft.job.matcher.sources.pick_cell(random)) }
+  origins.map(origin => Proposal { origin, votes: 0 })
+}

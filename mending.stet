@@ -1,0 +1,92 @@
+// Mends the bad joins of a finished fill.
+//
+// An attempt starts at one bad join, and changes one of its cells so that it fits. That may break
+// the cell's other joins, which are mended in the same way. The changes are kept as soon as fewer
+// joins are bad than before, and are undone if that doesn't happen in time. An attempt only spreads
+// through joins and windows, so it stays inside one separate hole.
+import ./canvas { Canvas }
+import ./cures { best_cure }
+import ./draft { Draft }
+import ./geometry { Point }
+import ./job { Job }
+import ./joins { Join, JoinRule, bad_joins_in, joins_around, joins_of }
+import ./sources { below }
+
+// A hole's search may take this many steps for each of its joins, and these spare ones, which
+// matter to a small hole. Each pass allows as many again.
+const steps_per_join = 1
+const spare_steps = 300
+
+// No attempt takes more steps than this for each of its hole's joins.
+const longest_attempt = 8
+
+// Returns the bad joins that are left.
+pub fn mend<T: Owned + Copy>(
+  edit canvas: Canvas<T>,
+  job: Job<T>,
+  take fits: JoinRule<T>,
+  random: fn() -> u64,
+) -> List<Join> {
+  proved require canvas.is_finished(job)
+  claim canvas.is_finished(job)
+
+  target = job.matcher.target
+  if bad_joins_in(job.holes.area, canvas.grid, target, fits).is_empty() { return [] }
+  holes = job.holes.separate(canvas.field.window)
+  var draft = Draft.new(canvas, job, fits)
+  for hole in holes { mend_hole(edit draft, hole, random) }
+  canvas = Canvas.rebuilt(job, draft.canvas.field, draft.canvas.origins)
+  bad_joins_in(job.holes.area, canvas.grid, target, fits)
+}
+
+// Short attempts come first, since they change the fewest cells.
+fn mend_hole<T: Owned + Copy>(edit draft: Draft<T>, hole: [Point], random: fn() -> u64) {
+  joins = joins_around(hole, draft.job.matcher.target)
+  var steps_left = (steps_per_join * joins.size + spare_steps) * (draft.job.effort.passes + 1)
+  var length = 1
+  while steps_left > 0 and length <= longest_attempt * joins.size {
+    bad = joins.filter(join => draft.is_bad(join))
+    if bad.is_empty() { return }
+    for join in bad {
+      steps_left -= attempt(edit draft, join, min(length, steps_left), random)
+    }
+
+    length += length.ceil_div(2)
+  }
+}
+
+// Tries to leave fewer bad joins within `length` steps, and returns how many steps it took.
+fn attempt<T: Owned + Copy>(
+  edit draft: Draft<T>,
+  first: Join,
+  length: Int,
+  random: fn() -> u64,
+) -> Int {
+  var open: List<Join> = [first], times_mended = Map<Join, Int>(), steps = 0
+  while steps < length and draft.extra_bad >= 0 and not open.is_empty() {
+    join = open.swap_remove(below(open.size, random))
+    if not draft.is_bad(join) { continue }
+    steps += 1
+    changed = match best_cure(draft, join, times_mended, random) {
+      some(cure) => draft.place(cure.cell, cure.origin)
+      none if steps == 1 => shake(edit draft, join, random)
+      none => continue
+    }
+
+    times_mended.increment(join)
+    for cell in changed {
+      open.extend(joins_of(cell).filter(near => draft.is_bad(near)))
+    }
+  }
+
+  if draft.extra_bad < 0 { draft.keep() } else { draft.undo() }
+  steps
+}
+
+// If nothing fits either of a join's values, both have to change. This starts by changing one at
+// random, and returns the cells that were changed.
+fn shake<T: Owned + Copy>(edit draft: Draft<T>, join: Join, random: fn() -> u64) -> List<Point> {
+  if not (draft.was_hole(join.cell) and draft.was_hole(join.other())) { return [] }
+  origin = draft.job.matcher.sources.pick_cell(random)
+  if draft.can_place(join.cell, origin) { draft.place(join.cell, origin) } else { [] }
+}
