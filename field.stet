@@ -122,10 +122,23 @@ internal fn Field.pass<T: Owned>(
     invariant @is_step_from(old self, matcher)
 
     corner = corners[if direction == :forward { i } else { corners.size - 1 - i }]
-    current = @match_of(corner)
-    spread = @best_of_neighbors(corner, current, direction, matcher)
-    @put(corner, best_of_random(corner, spread, matcher, random))
+    @put(corner, @improved(corner, @match_of(corner), direction, matcher, random))
   }
+}
+
+// The match that a pass would give one window, in place of `current`.
+internal fn Field.improved<T: Owned>(
+  self,
+  corner: Point,
+  current: Match,
+  direction: Direction,
+  matcher: Matcher<T>,
+  random: fn() -> u64,
+) -> Match {
+  claim may_replace(corner, result, current, matcher)
+
+  spread = @best_of_neighbors(corner, current, direction, matcher)
+  best_of_random(corner, spread, matcher, random)
 }
 
 // Tries the offsets of the four neighbors' matches. The two that this pass has already visited win

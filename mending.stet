@@ -10,6 +10,7 @@ import ./draft { Draft }
 import ./geometry { Point }
 import ./job { Job }
 import ./joins { Join, JoinRule, bad_joins_in, joins_around, joins_of }
+import ./settling { settle }
 import ./sources { below }
 
 // A hole's search may take this many steps for each of its joins, and these spare ones, which
@@ -34,7 +35,15 @@ pub fn mend<T: Owned + Copy>(
   if bad_joins_in(job.holes.area, canvas.grid, target, fits).is_empty() { return [] }
   holes = job.holes.separate(canvas.field.window)
   var draft = Draft.new(canvas, job, fits)
-  for hole in holes { mend_hole(edit draft, hole, random) }
+  for hole in holes {
+    mend_hole(edit draft, hole, random)
+    settle(
+      edit draft,
+      hole.filter(cell => draft.origin_of(cell) != canvas.origins.at(cell)),
+      random,
+    )
+  }
+
   canvas = Canvas.rebuilt(job, draft.canvas.field, draft.canvas.origins)
   bad_joins_in(job.holes.area, canvas.grid, target, fits)
 }
