@@ -5,8 +5,9 @@ import ./joins { Join, joins_of }
 import ./sources { below }
 import ./vote { Proposal, nearest_of, proposals_for }
 
-// How many source cells from anywhere are tried for a cell, each time.
+// How many source cells are tried for a cell each time, from anywhere and from the palette.
 const random_origins = 16
+const palette_origins = 128
 
 // `harm` is the weight of the joins that it breaks, less that of the ones that it mends.
 pub data Cure { cell: Point, origin: Point, harm: Int }
@@ -70,5 +71,11 @@ fn other_candidates<T: Owned + Copy>(
   }
 
   for _ in 0..random_origins { origins.push(draft.job.matcher.sources.pick_cell(random)) }
+
+  start = below(draft.palette.size, random)
+  for i in start..start + min(palette_origins, draft.palette.size) {
+    origins.push(draft.palette[i % draft.palette.size])
+  }
+
   origins.map(origin => Proposal { origin, votes: 0 })
 }

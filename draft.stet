@@ -7,6 +7,7 @@ import ./field { Match }
 import ./geometry { Point, Rect, corners_over, window_at }
 import ./job { Job }
 import ./joins { Join, JoinRule, joins_of }
+import ./palette { palette_of }
 
 // What a cell or a window had before a change.
 type Undo = origin(Point, Point) | window(Point, Match)
@@ -14,6 +15,7 @@ type Undo = origin(Point, Point) | window(Point, Match)
 pub type Draft<T: Owned + Copy> {
   pub readonly job: read Job<T>,
   pub readonly fits: JoinRule<T>,
+  pub readonly palette: List<Point>,
   pub readonly canvas: Canvas<T>,
   // How many more joins are bad than when changes were last kept.
   pub readonly extra_bad: Int = 0,
@@ -21,7 +23,7 @@ pub type Draft<T: Owned + Copy> {
 }
 
 pub fn Draft.new(take canvas: Canvas<T>, job: Job<T>, take fits: JoinRule<T>) -> Draft<T> {
-  Draft { job, fits, canvas }
+  Draft { job, fits, palette: palette_of(job.matcher), canvas }
 }
 
 pub fn Draft.was_hole(self, cell: Point) -> Bool { @job.matcher.target.mark_at(cell) == :hole }

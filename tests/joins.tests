@@ -157,6 +157,42 @@ test "a grid that has just one window is mended by moving that window" {
   expect_sound(filled, target, source, 2)
 }
 
+test "the one tile that fits is found, though it's rare" {
+  target = grid_of(3, [1, placeholder, 3])
+  rare = Point { x: 171, y: 188 }
+  source = Grid.filled_by(200, 200, at => if at == rare { 2 } else { 10 + at.x / 4 })
+  var rng = random.new(each(1..=5))
+  filled = fill_from(target, source, differ, () => rng.next(), 1, fits: counts_up)
+  expect filled.origin(Point { x: 1, y: 0 }) == rare and filled.bad_joins == []
+}
+
+test "so is the one way to count across a long gap" {
+  target = grid_of(30, [0] + List.filled(28, placeholder) + [29])
+  source = Grid.filled_by(30, 1, at => at.x * 7 % 30)
+  var rng = random.new(each(1..=10))
+  expect fill_from(target, source, differ, () => rng.next(), 1, fits: counts_up).bad_joins == []
+}
+
+// With a window of 1, any of the four values could be copied.
+test "a hole of one cell gets a value with the fewest bad joins" (
+  around: [u8; 9],
+  allowed: Allowed,
+  seed: u8,
+) {
+  var cells = around.map(value => Int(value % 4)), rng = random.new(seed)
+  cells[4] = placeholder
+  (target, fits) = (grid_of(3, cells), is_listed(_, _, _, allowed))
+  fewest = [0, 1, 2, 3]
+    .map(value => {
+      cells[4] = value
+      bad_joins_of(grid_of(3, cells), target, fits).size
+    })
+    .min()
+
+  filled = fill_from(target, grid_of(4, [0, 1, 2, 3]), gap, () => rng.next(), 1, fits: fits)
+  expect filled.bad_joins.size == fewest
+}
+
 test "a tile that would fit isn't used if it's in no source window" {
   target = grid_of(3, [1, placeholder, 3, 0, 0, 0])
   source = grid_of(5, [7, 7, placeholder, 2, placeholder, 7, 7, 7, 7, 7])
