@@ -13,13 +13,9 @@ import ./joins { Join, JoinRule, bad_joins_in, joins_around, joins_of }
 import ./settling { settle }
 import ./sources { below }
 
-// A hole's search may take this many steps for each of its joins, and these spare ones, which
-// matter to a small hole. Each pass allows as many again.
-const steps_per_join = 1
+// A hole's search may take a step for each of its joins, and these spare ones, which matter to a
+// small hole. Each of the fill's passes allows as many again.
 const spare_steps = 300
-
-// No attempt takes more steps than this for each of its hole's joins.
-const longest_attempt = 8
 
 // Returns the bad joins that are left.
 pub fn mend<T: Owned + Copy>(
@@ -51,9 +47,9 @@ pub fn mend<T: Owned + Copy>(
 // Short attempts come first, since they change the fewest cells.
 fn mend_hole<T: Owned + Copy>(edit draft: Draft<T>, hole: [Point], random: fn() -> u64) {
   joins = joins_around(hole, draft.job.matcher.target)
-  var steps_left = (steps_per_join * joins.size + spare_steps) * (draft.job.effort.passes + 1)
-  var length = 1
-  while steps_left > 0 and length <= longest_attempt * joins.size {
+  effort = draft.job.effort.passes + 1
+  var steps_left = effort * (joins.size + spare_steps), length = 1
+  while steps_left > 0 and length <= effort * joins.size {
     bad = joins.filter(join => draft.is_bad(join))
     if bad.is_empty() { return }
     for join in bad {

@@ -193,6 +193,24 @@ test "a hole of one cell gets a value with the fewest bad joins" (
   expect filled.bad_joins.size == fewest
 }
 
+// How many more random numbers a fill takes with a rule that can't be met than with none.
+fn draws_to_mend(passes: Size) -> Int {
+  var grid = Grid.filled_by(6, 6, _ => 0), plain = 0, ruled = 0
+  grid.erase(Rect.sized(2, 2, 2, 2))
+  _ = fill(grid, differ, () => count_draw(edit plain), 1, passes)
+  _ = fill(grid, differ, () => count_draw(edit ruled), 1, passes, fits: always_says(_, _, _, false))
+  ruled - plain
+}
+
+fn count_draw(edit draws: Int) -> u64 {
+  draws += 1
+  0
+}
+
+test "mending gives up even if the numbers aren't random, and later with more passes" {
+  expect 0 < draws_to_mend(0) < draws_to_mend(2) < draws_to_mend(6)
+}
+
 test "a tile that would fit isn't used if it's in no source window" {
   target = grid_of(3, [1, placeholder, 3, 0, 0, 0])
   source = grid_of(5, [7, 7, placeholder, 2, placeholder, 7, 7, 7, 7, 7])
