@@ -123,7 +123,7 @@ fn Draft.best_leader(self, cell: Point, origin: Point) -> (Point, Match)? {
 // The filled cells that no other window's match leads to their origins.
 fn Draft.dependents_of(self, corner: Point) -> List<Point> {
   offset = @canvas.field.offset(corner)
-  window_at(corner, @canvas.field.window).points_where(cell => {
+  window_at(corner, @canvas.field.window).points().filter(cell => {
     @canvas.origins.at(cell) is some(origin)
       and origin.minus(cell) == offset
       and not @is_led_to(cell, origin, without: corner)

@@ -5,7 +5,7 @@ import ./geometry { Point, Rect }
 import ./grid { Grid, Side }
 import ./holes { touches_hole }
 import ./job { Effort, Job }
-import ./joins { Join, JoinRule, bad_joins_in }
+import ./joins { Join, JoinRule, Judge }
 import ./matcher { Distance, Measure }
 import ./mending { mend }
 import ./plane { Plane }
@@ -71,10 +71,14 @@ internal fn Filled.of<T: Owned + Copy>(
   random: fn() -> u64,
   window: Side,
   effort: Effort,
-  take fits: JoinRule<T>?,
+  take fits: JoinRule<T>,
 ) -> Filled<T> fails Problem {
   claim succeeds == can_fill(target, source, window)
   claim if succeeds { result.is_fill_of(target, source, window) }
+  claim if succeeds {
+    Judge { filled: result.grid, target, fits: old fits }.is_report(result.bad_joins)
+  }
+
   claim if succeeds {
     result.field.has_costs_by(Measure {
       target: result.grid,
@@ -86,22 +90,37 @@ internal fn Filled.of<T: Owned + Copy>(
 
   if not target.has_holes() { return Filled.unchanged(target, window) }
   job = Job.new(target, source, distance, window, effort)
-  var canvas = best_canvas(job, coarse_field(job, random), random), bad_joins = List<Join>()
+  filled = Filled.of_job(job, fits, random)
+  proof same_costs(
+    filled.field,
+    Measure { ..job.matcher.measure(), target: filled.grid },
+    Measure { target: filled.grid, source, distance: old distance, window },
+  )
+  filled
+}
+
+fn Filled.of_job<T: Owned + Copy>(
+  job: Job<T>,
+  take fits: JoinRule<T>,
+  random: fn() -> u64,
+) -> Filled<T> {
+  claim result.is_fill_of(job.matcher.target, job.matcher.source, job.matcher.sources.window)
+  claim Judge { filled: result.grid, target: job.matcher.target, fits: old fits }.is_report(
+    result.bad_joins
+  )
+  claim result.field.has_costs_by(Measure { ..job.matcher.measure(), target: result.grid })
+
+  var canvas = best_canvas(job, coarse_field(job, random), random)
 
   // The rule plays no part until now, so a hole that needs no mending is filled as without it.
-  if fits is some(rule) { bad_joins = mend(edit canvas, job, rule, random) }
-
+  bad_joins = mend(edit canvas, job, fits, random)
   Canvas { grid, origins, field } = take canvas
-  proof same_costs(
-    field,
-    Measure { ..job.matcher.measure(), target: grid },
-    Measure { target: grid, source, distance: old distance, window },
-  )
   Filled { grid, origins, field, bad_joins }
 }
 
 fn Filled.unchanged<T: Owned + Copy>(grid: Grid<T>, window: Side) -> Filled<T> {
   claim identical(result.grid, grid) and result.field.window == window
+  claim result.bad_joins.is_empty()
   claim every point: Point {
     result.field.get(point) is none and result.origin(point) is none
   }

@@ -10,6 +10,9 @@ pub data Join { cell: Point, direction: JoinDirection }
 // Says whether two values fit. It's given the left or upper one first.
 pub type JoinRule<T: Owned> = fn(T, T, JoinDirection) -> Bool
 
+// The rule of a fill that's given none.
+pub fn allows_all<T: Owned>(_: T, _: T, _: JoinDirection) -> Bool { true }
+
 // The right or lower cell.
 pub fn Join.other(self) -> Point {
   match @direction {
@@ -35,16 +38,28 @@ pub fn joins_around<T: Owned>(hole: [Point], target: Grid<T>) -> List<Join> {
   })
 }
 
-// The bad joins of a fill of `target` that start in an area, a row at a time.
+// The bad joins of a fill of `target`, whose holes are all inside `bounds`.
 pub fn bad_joins_in<T: Owned>(
-  area: Rect,
+  bounds: Rect,
   filled: Grid<T>,
   target: Grid<T>,
   take fits: JoinRule<T>,
 ) -> List<Join> {
+  proved require every cell: Point {
+    if target.mark_at(cell) == :hole { bounds.has(cell) }
+  }
+
+  claim Judge { filled, target, fits: old fits }.is_report(result)
+
+  spec judge = Judge { filled, target, fits }
+  area = bounds.grown(1)
   var found = List<Join>()
   for y in area.top..area.bottom {
+    invariant judge.is_report_before(found, area.left, y)
+
     for x in area.left..area.right {
+      invariant judge.is_report_before(found, x, y)
+
       across = Join { cell: Point { x, y }, direction: :across }
       down = Join { ..across, direction: :down }
       if across.is_bad(filled, target, fits) { found.push(across) }
@@ -59,10 +74,58 @@ internal fn Join.is_bad<T: Owned>(
   self,
   filled: Grid<T>,
   target: Grid<T>,
-  fits: JoinRule<T>,
+  take fits: JoinRule<T>,
 ) -> Bool {
+  claim result == Judge { filled, target, fits: old fits }.is_bad(self)
+
   (target.mark_at(@cell) == :hole or target.mark_at(@other()) == :hole)
     and filled.get(@cell) is some(first)
     and filled.get(@other()) is some(second)
     and not fits(first, second, @direction)
+}
+
+// All that decides which joins are bad. `target` is the grid as it was given, with its holes.
+pub spec data Judge<T: Owned> { filled: Grid<T>, target: Grid<T>, fits: JoinRule<T> }
+
+// Whether a list has every bad join once, in order, and nothing else.
+pub spec fn Judge.is_report(self, joins: [Join]) -> Bool {
+  opaque
+
+  are_in_order(joins) and every join: Join { joins.has(join) == @is_bad(join) }
+}
+
+// The same, for the joins whose first cell comes before (x, y).
+spec fn Judge.is_report_before(self, joins: [Join], x: Int, y: Int) -> Bool {
+  are_in_order(joins) and every join: Join {
+    joins.has(join) == (comes_before(join.cell, x, y) and @is_bad(join))
+  }
+}
+
+spec fn Judge.is_bad(self, join: Join) -> Bool {
+  if not @filled.area().has(join.cell) { return false }
+  Point { x, y } = join.cell
+  next = if join.direction == :across { Point { x: x + 1, y } } else { Point { x, y: y + 1 } }
+  (@target.mark_at(join.cell) == :hole or @target.mark_at(next) == :hole)
+    and @filled.get(join.cell) is some(first)
+    and @filled.get(next) is some(second)
+    and known_fit(@fits, first, second, join.direction) == false
+}
+
+// A row at a time, with across before down. So no join is there twice.
+spec fn are_in_order(joins: [Join]) -> Bool {
+  every i in 1..joins.size {
+    (earlier, later) = (joins[i - 1], joins[i])
+    comes_before(earlier.cell, later.cell.x, later.cell.y)
+      or (earlier.cell == later.cell and earlier.direction == :across and later.direction == :down)
+  }
+}
+
+// To a proof, this is none if the user's rule panics or never returns, and then so does the fill.
+fn known_fit<T: Owned>(
+  take fits: JoinRule<T>,
+  first: T,
+  second: T,
+  direction: JoinDirection,
+) -> Bool? {
+  fits(first, second, direction)
 }

@@ -9,7 +9,7 @@ import ./cures { best_cure }
 import ./draft { Draft }
 import ./geometry { Point }
 import ./job { Job }
-import ./joins { Join, JoinRule, bad_joins_in, joins_around, joins_of }
+import ./joins { Join, JoinRule, Judge, bad_joins_in, joins_around, joins_of }
 import ./settling { settle }
 import ./sources { below }
 
@@ -26,9 +26,10 @@ pub fn mend<T: Owned + Copy>(
 ) -> List<Join> {
   proved require canvas.is_finished(job)
   claim canvas.is_finished(job)
+  claim Judge { filled: canvas.grid, target: job.matcher.target, fits: old fits }.is_report(result)
 
   target = job.matcher.target
-  if bad_joins_in(job.holes.area, canvas.grid, target, fits).is_empty() { return [] }
+  if bad_joins_in(canvas.origins.area, canvas.grid, target, fits).is_empty() { return [] }
   holes = job.holes.separate(canvas.field.window)
   var draft = Draft.new(canvas, job, fits)
   for hole in holes {
@@ -41,7 +42,7 @@ pub fn mend<T: Owned + Copy>(
   }
 
   canvas = Canvas.rebuilt(job, draft.canvas.field, draft.canvas.origins)
-  bad_joins_in(job.holes.area, canvas.grid, target, fits)
+  bad_joins_in(canvas.origins.area, canvas.grid, target, fits)
 }
 
 // Short attempts come first, since they change the fewest cells.

@@ -12,7 +12,7 @@ import ./filling
 import ./geometry
 import ./grid as grids
 import ./job { Effort }
-import ./joins
+import ./joins { Judge, allows_all }
 import ./matcher { Measure }
 import ./problem
 import ./regions
@@ -96,10 +96,14 @@ pub fn fill<T: Owned + Copy>(
   window: Side = 7,
   passes: Size = 6,
   rounds: Size = 8,
-  take fits: JoinRule<T>? = none,
+  take fits: JoinRule<T> = allows_all<T>,
 ) -> Filled<T> fails Problem {
   claim succeeds == filling.can_fill(grid, grid, window)
   claim if succeeds { result.is_fill_of(grid, grid, window) }
+  claim if succeeds {
+    Judge { filled: result.grid, target: grid, fits: old fits }.is_report(result.bad_joins)
+  }
+
   claim if succeeds {
     result.field.has_costs_by(Measure {
       target: result.grid,
@@ -121,10 +125,14 @@ pub fn fill_from<T: Owned + Copy>(
   window: Side = 7,
   passes: Size = 6,
   rounds: Size = 8,
-  take fits: JoinRule<T>? = none,
+  take fits: JoinRule<T> = allows_all<T>,
 ) -> Filled<T> fails Problem {
   claim succeeds == filling.can_fill(target, source, window)
   claim if succeeds { result.is_fill_of(target, source, window) }
+  claim if succeeds {
+    Judge { filled: result.grid, target, fits: old fits }.is_report(result.bad_joins)
+  }
+
   claim if succeeds {
     result.field.has_costs_by(Measure {
       target: result.grid,

@@ -3,7 +3,7 @@
 // A function that takes a closure is proved for the closures that it's given. These functions give
 // it one that can return anything at all, so that no proof leans on a good generator or a plain
 // test.
-import ./patchmatch { Distance, Filled, Grid, Point, Search, Side }
+import ./patchmatch { Distance, Filled, Grid, JoinRule, Point, Search, Side }
 
 pub fn erase_where(edit grid: Grid<Int>, chosen: [(Point, Int)]) {
   grid.erase_where((cell, value) => chosen.has((cell, value)))
@@ -46,8 +46,9 @@ pub fn fill(
   window: Side,
   passes: Size,
   rounds: Size,
+  take fits: JoinRule<Int>,
 ) -> Filled<Int> {
-  patchmatch.fill(grid, distance, () => draws.pop() else 0, window, passes, rounds)
+  patchmatch.fill(grid, distance, () => draws.pop() else 0, window, passes, rounds, fits)
 }
 
 pub fn fill_from(
@@ -58,6 +59,16 @@ pub fn fill_from(
   window: Side,
   passes: Size,
   rounds: Size,
+  take fits: JoinRule<Int>,
 ) -> Filled<Int> {
-  patchmatch.fill_from(target, source, distance, () => draws.pop() else 0, window, passes, rounds)
+  patchmatch.fill_from(
+    target,
+    source,
+    distance,
+    () => draws.pop() else 0,
+    window,
+    passes,
+    rounds,
+    fits,
+  )
 }
