@@ -27,22 +27,47 @@ pub fn mend<T: Owned + Copy>(
   proved require canvas.is_finished(job)
   claim canvas.is_finished(job)
   claim Judge { filled: canvas.grid, target: job.matcher.target, fits: old fits }.is_report(result)
+  claim identical(canvas, old canvas) or harms_no_hole(canvas, old canvas, job, old fits)
 
   target = job.matcher.target
   if bad_joins_in(canvas.origins.area, canvas.grid, target, fits).is_empty() { return [] }
-  holes = job.holes.separate(canvas.field.window)
+  draft = mended_draft(canvas, job, fits, random)
+  mended = Canvas.rebuilt(job, draft.canvas.field, draft.canvas.origins)
+  if not harms_no_hole(mended, canvas, job, fits) { panic("mending made a hole worse") }
+  canvas = mended
+  bad_joins_in(canvas.origins.area, canvas.grid, target, fits)
+}
+
+// Whether each separate hole has fewer bad joins than it had, or else the same origins.
+fn harms_no_hole<T: Owned>(
+  now: Canvas<T>,
+  was: Canvas<T>,
+  job: Job<T>,
+  take fits: JoinRule<T>,
+) -> Bool {
+  target = job.matcher.target
+  job.holes.separate(was.field.window).all(hole => {
+    joins = joins_around(hole, target)
+    hole.all(cell => now.origins.at(cell) == was.origins.at(cell))
+      or joins.count(join => join.is_bad(now.grid, target, fits))
+        < joins.count(join => join.is_bad(was.grid, target, fits))
+  })
+}
+
+fn mended_draft<T: Owned + Copy>(
+  canvas: Canvas<T>,
+  job: Job<T>,
+  take fits: JoinRule<T>,
+  random: fn() -> u64,
+) -> Draft<T> {
   var draft = Draft.new(canvas, job, fits)
-  for hole in holes {
+  for hole in job.holes.separate(canvas.field.window) {
     mend_hole(edit draft, hole, random)
-    settle(
-      edit draft,
-      hole.filter(cell => draft.origin_of(cell) != canvas.origins.at(cell)),
-      random,
-    )
+    changed = hole.filter(cell => draft.origin_of(cell) != canvas.origins.at(cell))
+    settle(edit draft, changed, random)
   }
 
-  canvas = Canvas.rebuilt(job, draft.canvas.field, draft.canvas.origins)
-  bad_joins_in(canvas.origins.area, canvas.grid, target, fits)
+  draft
 }
 
 // Short attempts come first, since they change the fewest cells.
