@@ -1,5 +1,5 @@
-// Mends a tile map and a height map, and then finds a piece that was cloned.
-import patchmatch { Distance, Grid, Point, Rect, fill, match_within }
+// Mends a town, a height map and a coast, and then finds a piece that was cloned.
+import patchmatch { Distance, Grid, JoinDirection, Point, Rect, fill, match_within }
 import random
 
 const town = """
@@ -64,6 +64,37 @@ fn mend_heights(edit rng: random.Rng) {
   draw("Filled:", fill(dunes, height_distance, () => rng.next()).grid, shade)
 }
 
+// A tile has a bit for each of its corners that's land, a row at a time.
+fn coast_tile(at: Point) -> Int {
+  [(0, 0, 1), (1, 0, 2), (0, 1, 4), (1, 1, 8)].sum(((right, down, bit)) => {
+    (x, y) = (F64(at.x + right), F64(at.y + down))
+    if (0.23 * x).sin() + (0.31 * y).sin() + (0.37 * (x + y)).sin() > 0.0 { bit } else { 0 }
+  })
+}
+
+fn coast_glyph(tile: Int) -> Char { " ▘▝▀▖▌▞▛▗▚▐▜▄▙▟█".char_list()[tile] }
+
+fn coast_distance(a: Int, b: Int) -> Distance {
+  if a == b { 0.0 } else { 1.0 }
+}
+
+fn corners_agree(first: Int, second: Int, direction: JoinDirection) -> Bool {
+  match direction {
+    :across => ((first >> 1) & 5) == (second & 5)
+    :down => (first >> 2) == (second & 3)
+  }
+}
+
+fn mend_coast(edit rng: random.Rng) {
+  var coast = Grid.filled_by(72, 24, coast_tile)
+  coast.erase(Rect.sized(24, 6, 24, 12))
+  draw("A coast, whose tiles have to agree on the corners that they share.", coast, coast_glyph)
+
+  filled = fill(coast, coast_distance, () => rng.next(), fits: corners_agree)
+  draw("Filled:", filled.grid, coast_glyph)
+  Console.print("{filled.bad_joins.size} bad joins are left.")
+}
+
 fn find_clone(edit rng: random.Rng) {
   gravel = List.filled_by(60 * 40, _ => rng.float())
   clone = Rect.sized(35, 20, 20, 16)
@@ -83,5 +114,6 @@ fn main() {
   var rng = random.new(1)
   mend_tiles(edit rng)
   mend_heights(edit rng)
+  mend_coast(edit rng)
   find_clone(edit rng)
 }

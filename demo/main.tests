@@ -1,6 +1,6 @@
 import system { FakeLog, FakeStdout }
 
-test "the demo rebuilds the streets, keeps one treasure and finds the clone" {
+test "the demo rebuilds the streets, keeps one treasure, mends the coast and finds the clone" {
   var stdout = FakeStdout.new()
   code = with Console = edit stdout, Log = FakeLog.new() { main() }
   expect code == 0
@@ -11,5 +11,6 @@ test "the demo rebuilds the streets, keeps one treasure and finds the clone" {
   expect [3, 6, 9].all(y => filled[y] == filled[12])
   expect [4, 5, 7, 8, 10].all(y => filled[y] == filled[11])
   expect (try after_title).count("XX") == 1
+  expect printed.contains("\n0 bad joins are left.")
   expect printed.contains("moved by (31, 17)") and printed.contains("moved by (-31, -17)")
 }
