@@ -1,7 +1,7 @@
 #!/bin/sh
 # A program that imports the package has to prove some of its claims again, for its own cell type.
 # A proof that only just passes here can fail there, so this checks one from outside.
-# Run it from the package's folder. It takes about a minute.
+# Run it from the package's folder. It takes a minute or two.
 set -eu
 package=$PWD
 project=$(mktemp -d)
@@ -28,4 +28,9 @@ fn main() {
 }
 END
 
+stet prove
+
+# The same goes for one that has a rule for joins. A sample's cells can't hold floats.
+sed -i.old -e 's/fill, match_within/&, rule_from/' -e '/filled = /s/window: 3/&, fits: rule_from(map)/' \
+  -e 's/height: F32/height: Int/' -e 's/height: 1.0/height: 1/' src/main.stet
 stet prove
