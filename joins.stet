@@ -55,8 +55,6 @@ pub fn bad_joins_in<T: Owned>(
   area = bounds.grown(1)
   var found = List<Join>()
   for y in area.top..area.bottom {
-    invariant judge.is_report_before(found, area.left, y)
-
     for x in area.left..area.right {
       invariant judge.is_report_before(found, x, y)
 
