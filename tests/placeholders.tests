@@ -1,10 +1,10 @@
 // That whatever was lying in a hole has no effect on any part of any call's answer.
-import patchmatch { Field, Filled, Grid, Mark, Match, Point, Problem, Rect }
-import patchmatch { fill, fill_from, match_between, match_within }
+import patchmatch { Field, Filled, Grid, Join, Mark, Match, Point, Problem, Rect }
+import patchmatch { fill, fill_from, match_between, match_within, rule_from }
 import random
 import ./model { Sketch, Window, drawn, gap, placeholder, static_at }
 
-type Call = match_within | match_between | fill | fill_from
+type Call = match_within | match_between | fill | fill_from | fill_by_rule
 
 // All that a user can see of a call. `next_draw` shows how many random numbers it used.
 data Answer {
@@ -13,6 +13,7 @@ data Answer {
   cells: List<Int> = [],
   marks: List<Mark?> = [],
   origins: List<Point?> = [],
+  bad_joins: List<Join> = [],
   next_draw: u64 = 0,
 }
 
@@ -27,6 +28,7 @@ fn Answer.of_fill(filled: Filled<Int>) -> Answer {
     cells: copy filled.grid.cells(),
     marks: points.map(cell => filled.grid.mark_at(cell)),
     origins: points.map(cell => filled.origin(cell)),
+    bad_joins: filled.bad_joins,
   }
 }
 
@@ -40,6 +42,9 @@ fn answer_of(call: Call, target: Grid<Int>, source: Grid<Int>, window: Window, s
         Answer.of_field(match_between(target, source, gap, () => rng.next(), window, 2).field)
       :fill => Answer.of_fill(fill(target, gap, () => rng.next(), window, 1, 2))
       :fill_from => Answer.of_fill(fill_from(target, source, gap, () => rng.next(), window, 1, 2))
+      :fill_by_rule => Answer.of_fill(
+        fill_from(target, source, gap, () => rng.next(), window, 0, 1, rule_from(target))
+      )
     }
   } catch problem {
     Answer { problem }
