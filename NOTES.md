@@ -55,6 +55,10 @@ None.
   filled and the rule refuses it. The rule is never given what lay in a hole.
 - With a rule, fewer bad joins come before a lower cost, and before the value that a hole's windows
   would choose. Bad joins add nothing to a cost, and are never a reason to refuse a fill.
-- In rule 11 too, holes that are less than a window apart count as one.
+- In rule 11 too, holes that are less than a window apart count as one. So mending one of them may
+  change cells of the other.
+- A separate hole whose bad joins can't be made fewer also keeps its values and origins.
+- Mending joins searches longer with more `passes`, and `rounds` smooth the ground around the cells
+  that it changed. It only takes random numbers if some join is bad.
 - A rule from a sample allows just the pairs that are joined in it, in that order and direction. A
   pair with a hole in it shows nothing, and forbidden cells count.

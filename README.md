@@ -27,7 +27,7 @@ fn main() {
 }
 ```
 
-demo/main.stet mends a tile map and a height map, and finds a cloned piece. Build it with
+demo/main.stet mends a town, a height map and a coast, and finds a cloned piece. Build it with
 `stet build demo/main.stet -o tmp/demo`, and run `tmp/demo`.
 
 ## What you supply
@@ -52,6 +52,9 @@ a little larger than the smallest pattern that matters. A window of 1 gives a fi
 | `search.improve(random, passes: 1)` | Makes more passes of the Search that those return. |
 | `fill(grid, distance, random, window: 7, passes: 6, rounds: 8)` | Fills the holes from the rest of the grid. More `passes` search harder, and more `rounds` smooth the seams. |
 | `fill_from(target, source, …)` | Fills them from another grid. The target may be all holes. |
+| `fill(…, fits: rule)`, `fill_from(…, fits: rule)` | Keeps to a rule for joins, as far as it can. See below. |
+| `rule_from(sample)` | The rule that allows just the joins that a grid shows. |
+| `filled.bad_joins` | The joins that break the rule, each as its left or upper `cell` and its `direction`. |
 | `filled.grid`, `filled.origin(cell)` | The grid with no holes, and the source cell that a value was copied from. |
 | `search.field`, `filled.field` | The matches. A fill's field has only the windows that touched a hole. |
 | `field.get(corner)`, `field.offset(corner)`, `field.total_cost()` | A window's source and cost, how far it moved, and the sum of all costs. A cost is the sum of the distances over the window's cells, apart from its holes. |
@@ -64,6 +67,56 @@ On one core, with the defaults and F32 cells, matching a million windows takes a
 of 4000 by 3000, a hole of 50 by 50 takes 0.4 s to fill, and one of 500 by 500 takes 9 s. A fill's
 time goes by the number of windows that touch a hole, so scattered holes cost more than one of the
 same area.
+
+## Tiles that join up
+A join is two cells that are side by side (`:across`), or one above the other (`:down`). A rule gets
+the left or upper value first, and says whether the two fit. Like a distance, it's a named function.
+
+```stet
+fn is_gentle(first: Int, second: Int, _: JoinDirection) -> Bool { (first - second).abs() <= 700 }
+
+filled = fill(heights, height_distance, () => rng.next(), fits: is_gentle)
+for join in filled.bad_joins { Console.print("a cliff at {join.cell}, going {join.direction}") }
+
+// Or show the rule. This one allows just the pairs that are already joined in the map.
+mended = fill(map, tile_distance, () => rng.next(), fits: rule_from(map))
+```
+
+A join is bad if the rule refuses it and at least one of its cells was filled. `bad_joins` lists
+them a row at a time, with across before down. **Look at that list,** since a fill succeeds even if
+it couldn't close a hole. `rule_from` needs cells that can be a Map's keys, so not floats.
+
+The holes are first filled as they would be without the rule. Then cells are changed, starting from
+the bad joins. A separate hole either ends with fewer bad joins, or keeps the values and origins that
+it had. Holes that are less than a window apart count as one.
+
+If bad joins remain:
+- Check that the tile you need can be copied. It has to lie in a whole window that has no hole and no
+  forbidden cell. Try a smaller `window`, forbid less, or use `fill_from` with a richer source.
+- If the rule is from a sample, use a larger one. A pair that was only in the hole isn't allowed.
+- Erase a little more around them. The known cells on the rim may leave no way to close the hole.
+- Try another seed, or more `passes`, which also make the mending search longer.
+
+These are the fills that had no bad join, on maps like those in trials/joins.stet. Cost and time are
+multiples of those without the rule, and the window is 7 unless it's said.
+
+| Maps | Side, and the hole's | No bad join | Cost | Time |
+|-|-|-|-|-|
+| Coasts, at each of windows 3, 5 and 7 | 48, 12 | 200 of 200 | 0.9 to 1.1 | 1.1 |
+| Coasts, by a rule from the erased map | 48, 12 | 198 of 200 | 1.1 | 1.1 |
+| Coasts | 96, 40 | 60 of 60 | 1.1 | 1.1 |
+| Heights | 48, 20 | 200 of 200 | 1.1 | 1.2 |
+| Four kinds of ground, with up to 256 tiles | 96, 24 | 18 of 20 | 1.2 | 1.4 |
+| The same, by a rule from the erased map | 96, 12 | 50 of 60 | 1.2 | 2.0 |
+| Pipes that may not end | 96, 40 | 20 of 20 | 2.3 | 1.4 |
+| The same at window 3 | 96, 40 | 20 of 20 | 9.5 | 4.2 |
+
+So large tile sets are harder to close. And a loose pipe has to be led to another, however far off
+that is, by a path that may not look like its surroundings.
+
+A hole of 500 by 500 in a coast of 4000 by 3000 was closed in no more time than without the rule. A
+rule that can't be met took 3 to 6 times as long at window 7. A smaller window makes the fill
+quicker, but hardly the mending.
 
 ## Thin lines in deep holes
 A line along a row or a column is carried across a hole equally well on an odd one or an even one.
@@ -82,7 +135,7 @@ A road at 45 degrees does better with more ground around the hole, but there it 
 diagonal it lies on. In a map of 200 by 200 with a hole of 60 by 60, it was 13 to 20.
 
 ## What's proved
-These are about calls that don't panic or run forever. They hold for any distance and any random
+These are about calls that don't panic or run forever. They hold for any distance, rule and random
 numbers. The proofs are checked for cells of Int, and some also for F64 and Char. Your own
 `stet prove` checks a few again for your cell type, which takes about a minute the first time.
 slow/importer.sh tries that from a separate project, so run it after changing a claim.
@@ -102,11 +155,23 @@ slow/importer.sh tries that from a separate project, so run it after changing a 
   that's recorded as its origin, and that cell is neither a hole nor forbidden.
 - A fill's field has exactly the windows that touched a hole, with their real costs on the filled
   grid. Each origin is where the match of a window that covers the hole puts that cell.
+- `bad_joins` has exactly the bad joins of the grid that you get, once each and in order. So if it's
+  empty, every filled cell fits all its neighbors.
 - In a search, a window that's all holes is in no region. Every other matched window, in a search or
   a fill, is in exactly one. A region's windows are joined and have its offset, and it has every
   neighbor of theirs that has that offset too, apart from those that are all holes.
 
+The search that mends joins isn't proved. Its answer is checked on every call, and a wrong one would
+be a panic. For a mended hole, that's how it's known that each match is to a source and each origin
+is led to by a match. It's also how it's known that each separate hole has fewer bad joins than
+before the mending, or else the same origins.
+
 ## What's only tested
+- Which holes are separate and which joins each one has, and that the mending starts from the fill
+  that you'd get without the rule.
+- Which pairs `rule_from` allows, and that a rule is never given what lay in a hole.
+- That bad joins get mended, and at what cost. test/joins.sh tries 20 maps for each of the first four
+  rows of that table. The other rows were measured once.
 - That `Grid.filled_by` puts each value in the right cell, and which cells a `Rect` has. The claims
   about marks take `Rect.has` at its word.
 - That what lies in a hole is never compared, and changes no part of any call's answer.
