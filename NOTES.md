@@ -19,6 +19,8 @@ None.
     cell fits all its neighbors.
 11. Giving a rule for joins never leaves a separate hole with more bad joins than it would have had
     without it. One that would have had none gets the same values and origins.
+12. Each match's cost is its real one, on the grids and by the distance that I give now, whatever
+    field the search started from.
 
 ## Other rules that a user would notice
 - A grid has at least one cell, and its cells have to make its width times its height.
@@ -33,6 +35,11 @@ None.
 - When two matches tie, a window takes the offset of a neighbor that the pass has already visited.
   So a match may move in a pass without getting better, and flat ground forms large regions.
 - In a search, a window that's all holes still gets a match, at a cost of 0.
+- A search may start from any earlier field, which is left as it was. A window starts with the source
+  that its corner had there, however poor that is now, and then takes no random number.
+- Rules 2 and 3 come first. If that source is now outside its grid, on a hole or a forbidden cell, or
+  too near, the window has nothing to start from. It gets a guess, like one that the field lacks.
+- A search from an earlier field counts its passes from 0, so the first one goes forward.
 - A region's bounds cover its windows' cells, so the bounds of two regions may overlap. Regions of
   one size are in the order of their first windows, a row at a time.
 - Filling a grid that has no holes returns it as it is, with an empty field, whatever the window.
