@@ -42,6 +42,9 @@ pub type JoinRule<T: Owned> = joins.JoinRule<T>
 // Matches every window of a grid to one elsewhere in that grid. A match is at least `min_shift`
 // cells to the side of its window, or above or below it. By default that's the window's size, so
 // the two never overlap.
+//
+// Each window starts with the source that its corner had in `start_from`, which may be any search's
+// or fill's field. If it had none, or that source isn't allowed in this search, it gets a guess.
 pub fn match_within<T: Owned>(
   grid: Grid<T>,
   take distance: fn(T, T) -> Distance,
@@ -49,7 +52,10 @@ pub fn match_within<T: Owned>(
   window: Side = 7,
   passes: Size = 6,
   min_shift: Side? = none,
+  start_from: read Field? = none,
 ) -> Search<T> fails Problem {
+  from grid  // The search doesn't borrow `start_from`, so it can replace the one that owns it.
+
   claim succeeds == search.can_match(grid, grid, window, min_shift else window)
   claim if succeeds {
     result.is_search_of(grid, grid, window, min_shift else window)
@@ -57,12 +63,13 @@ pub fn match_within<T: Owned>(
 
   claim if succeeds { identical(result.distance(), old distance) }
 
-  var found = Search.guess(grid, grid, distance, random, window, min_shift else window)
+  var found = Search.start(grid, grid, distance, random, window, min_shift else window, start_from)
   found.improve(random, passes)
   found
 }
 
-// Matches every window of `target` to one in `source`, which may have another size.
+// Matches every window of `target` to one in `source`, which may have another size. `start_from` is
+// as in `match_within`.
 pub fn match_between<T: Owned>(
   target: Grid<T>,
   source: Grid<T>,
@@ -70,12 +77,15 @@ pub fn match_between<T: Owned>(
   random: fn() -> u64,
   window: Side = 7,
   passes: Size = 6,
+  start_from: read Field? = none,
 ) -> Search<T> fails Problem {
+  from target, source
+
   claim succeeds == search.can_match(target, source, window, 0)
   claim if succeeds { result.is_search_of(target, source, window, 0) }
   claim if succeeds { identical(result.distance(), old distance) }
 
-  var found = Search.guess(target, source, distance, random, window, 0)
+  var found = Search.start(target, source, distance, random, window, 0, start_from)
   found.improve(random, passes)
   found
 }

@@ -27,15 +27,18 @@ pub type Search<T: Owned> {
     }
   }
 
-// Guesses a source for every window of the target.
-internal fn Search.guess(
+// Gives each window of the target its source in `earlier` if that's allowed now, or else a guess.
+internal fn Search.start(
   target: Grid<T>,
   source: Grid<T>,
   take distance: fn(T, T) -> Distance,
   random: fn() -> u64,
   window: Side,
   min_shift: Int,
+  earlier: read Field?,
 ) -> Search<T> fails Problem {
+  from target, source
+
   claim succeeds == can_match(target, source, window, min_shift)
   claim if succeeds { result.is_search_of(target, source, window, min_shift) }
   claim if succeeds { identical(result.distance(), old distance) }
@@ -53,10 +56,14 @@ internal fn Search.guess(
       }
     }
 
-    guess = matcher.sources.pick_away_from(corner, min_shift, random)
-      else fail :no_source_elsewhere(corner)
+    first = if earlier?.get(corner) is some(was) and matcher.allows(corner, was.source) {
+      was.source
+    } else {
+      matcher.sources.pick_away_from(corner, min_shift, random)
+        else fail :no_source_elsewhere(corner)
+    }
 
-    field.assign(corner, guess, matcher)
+    field.assign(corner, first, matcher)
   }
 
   Search { matcher, corners, field }

@@ -1,0 +1,121 @@
+// Searches that start from an earlier field.
+import patchmatch { Distance, Field, Grid, Match, Point, Rect, fill, match_between, match_within }
+import random
+
+fn squared_gap(a: Int, b: Int) -> Distance { F64((a - b) * (a - b)) }
+
+fn differ(a: Int, b: Int) -> Distance {
+  if a == b { 0.0 } else { 1.0 }
+}
+
+fn matches_of(field: Field) -> List<Match> {
+  field.area().points().filter_map(corner => field.get(corner))
+}
+
+fn sources_of(field: Field) -> List<(Int, Int)> {
+  matches_of(field).map(found => (found.source.x, found.source.y))
+}
+
+fn costs_of(field: Field) -> List<F64> { matches_of(field).map(found => found.cost) }
+
+// Height map 1, at 48 by 48.
+fn heights() -> Grid<Int> {
+  Grid.filled_by(48, 48, at => {
+    (x, y) = (F64(at.x), F64(at.y))
+    wave = (0.23 * x + 1.0).sin() + (0.31 * y + 2.0).sin() + (0.37 * (x + y) + 3.0).sin()
+    (1000.0 * wave).floor().to_int() else panic("a wave is finite")
+  })
+}
+
+fn field_within(grid: Grid<Int>) -> Field {
+  var rng = random.new(1)
+  match_within(grid, squared_gap, () => rng.next()).field
+}
+
+test "with no passes, the same grid gets the same sources, costs and regions" {
+  map = heights()
+  expect map.cells()[..3] == [1891, 1625, 1339]
+  earlier = field_within(map)
+  var rng = random.new(2)
+  field = match_within(map, squared_gap, () => rng.next(), passes: 0, start_from: earlier).field
+  expect matches_of(field) == matches_of(earlier) and field.regions() == earlier.regions()
+}
+
+test "a smaller window keeps the sources, and has its own costs" {
+  map = heights()
+  earlier = field_within(map)
+  var rng = random.new(2)
+  field = match_within(map, squared_gap, () => rng.next(), 5, 0, start_from: earlier).field
+  expect matches_of(field).size == 1936 and matches_of(earlier).size == 1764
+  for corner in earlier.area().points() {
+    found = try field.get(corner)
+    var cost = 0.0
+    for step in Rect.sized(0, 0, 5, 5).points() {
+      cost += squared_gap(try map.get(corner.plus(step)), try map.get(found.source.plus(step)))
+    }
+
+    expect found.source == earlier.get(corner)?.source and found.cost == cost
+  }
+}
+
+test "a search can start from a fill's field" {
+  var erased = heights(), rng = random.new(1)
+  erased.erase(Rect.sized(18, 18, 12, 12))
+  filled = fill(erased, squared_gap, () => rng.next())
+  field =
+    match_between(filled.grid, erased, squared_gap, () => rng.next(), 7, 0, filled.field).field
+
+  over_hole = filled.field.area().points().filter(corner => filled.field.get(corner) is not none)
+  expect matches_of(field).size == 1764 and over_hole.size == 324
+  expect over_hole.all(corner => field.get(corner) == filled.field.get(corner))
+}
+
+fn row(cells: [Int]) -> Grid<Int> { Grid.filled_by(cells.size, 1, at => cells[at.x]) }
+
+const source_row: List<Int> = [3, 1, 2, 9]
+
+fn field_of_row() -> Field {
+  var rng = random.new(1)
+  match_between(row([1, 2, 3]), row(source_row), squared_gap, () => rng.next(), 1, 50).field
+}
+
+fn restarted(cells: [Int], take distance: fn(Int, Int) -> Distance) -> Field {
+  var rng = random.new(2)
+  match_between(row(cells), row(source_row), distance, () => rng.next(), 1, 0, field_of_row()).field
+}
+
+test "costs are measured again, on the new grid and by the new distance" {
+  expect sources_of(field_of_row()) == [(1, 0), (2, 0), (0, 0)]
+  expect costs_of(field_of_row()) == [0.0, 0.0, 0.0]
+
+  (squared, plain) = (restarted([1, 9, 3], squared_gap), restarted([1, 9, 3], differ))
+  expect sources_of(squared) == [(1, 0), (2, 0), (0, 0)] and costs_of(squared) == [0.0, 49.0, 0.0]
+  expect sources_of(plain) == [(1, 0), (2, 0), (0, 0)] and costs_of(plain) == [0.0, 1.0, 0.0]
+}
+
+test "more passes improve the new field, and leave the earlier one as it was" {
+  (earlier, target, source) = (field_of_row(), row([1, 9, 3]), row(source_row))
+  var rng = random.new(2)
+  var search = match_between(target, source, squared_gap, () => rng.next(), 1, 0, earlier)
+  search.improve(() => rng.next(), 50)
+  expect sources_of(search.field)[1] == (3, 0) and search.field.total_cost() == 0.0
+  expect earlier.get(Point { x: 1, y: 0 }) == Match { source: Point { x: 2, y: 0 }, cost: 0.0 }
+}
+
+test "the target may have grown or shrunk" {
+  longer = sources_of(restarted([1, 2, 3, 9], squared_gap))
+  expect longer.size == 4 and longer[..3] == [(1, 0), (2, 0), (0, 0)]
+  expect sources_of(restarted([1, 2], squared_gap)) == [(1, 0), (2, 0)]
+}
+
+test "a field can be kept while its grid changes, and a search can replace the one it starts from" {
+  var map = heights(), rng = random.new(1)
+  earlier = match_within(map, squared_gap, () => rng.next(), passes: 1).field
+  map.forbid(Rect.sized(0, 0, 4, 4))
+
+  var search = match_within(map, squared_gap, () => rng.next(), passes: 0, start_from: earlier)
+  before = matches_of(search.field)
+  search = match_within(map, squared_gap, () => rng.next(), passes: 0, start_from: search.field)
+  search = match_between(map, map, squared_gap, () => rng.next(), 7, 0, search.field)
+  expect matches_of(search.field) == before
+}
