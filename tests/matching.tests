@@ -1,4 +1,4 @@
-import patchmatch { Field, Grid, Point, Problem, match_between, match_within }
+import patchmatch { Distance, Field, Grid, Point, Problem, fill, match_between, match_within }
 import random
 import ./model { Length, Sketch, Window, cost_of, drawn, gap, is_apart, is_clear, windows_of }
 
@@ -55,6 +55,73 @@ test "between grids, each window is matched to a clear one, if there is any" (
   }
 
   expect_sound(search.field, target, source, 0)
+}
+
+type Maker = search | fill
+
+// How an earlier field came about. Its grid, window and distance aren't those of the new search.
+data Earlier { maker: Maker, sketch: Sketch, window: Window }
+
+fn unlike(_: Int, _: Int) -> Distance { 0.5 }
+
+// It's none if the earlier call was refused.
+fn Earlier.field(self, edit rng: random.Rng) -> Field? {
+  grid = drawn(@sketch)
+  {
+    match @maker {
+      :search => match_between(grid, grid, unlike, () => rng.next(), @window, 0).field
+      :fill => fill(grid, unlike, () => rng.next(), @window, 1, 1).field
+    }
+  } catch _ {
+    none
+  }
+}
+
+fn expect_carried(field: Field, earlier: Field, source: Grid<Int>, shift: Int) {
+  for corner in field.area().points() {
+    was = earlier.get(corner) else continue
+    if is_clear(source, was.source, field.window) and is_apart(corner, was.source, shift) {
+      expect field.get(corner)?.source == was.source
+    }
+  }
+}
+
+test "within a grid, any earlier field gives sound matches, and its allowed sources are kept" (
+  history: Earlier,
+  sketch: Sketch,
+  window: Window,
+  min_shift: Window?,
+  seed: u8,
+) {
+  grid = drawn(sketch)
+  shift = Int(min_shift else window)
+  var rng = random.new(seed)
+  earlier = history.field(edit rng) else return
+  search = match_within(grid, gap, () => rng.next(), window, 0, min_shift, earlier) catch problem {
+    expect problem == expected_problem(grid, grid, window, shift)
+    return
+  }
+
+  expect_sound(search.field, grid, grid, shift)
+  expect_carried(search.field, earlier, grid, shift)
+}
+
+test "between grids, any earlier field gives sound matches, and its allowed sources are kept" (
+  history: Earlier,
+  sketches: (Sketch, Sketch),
+  window: Window,
+  seed: u8,
+) {
+  (target, source) = (drawn(sketches.0), drawn(sketches.1))
+  var rng = random.new(seed)
+  earlier = history.field(edit rng) else return
+  search = match_between(target, source, gap, () => rng.next(), window, 0, earlier) catch problem {
+    expect problem == expected_problem(target, source, window, 0)
+    return
+  }
+
+  expect_sound(search.field, target, source, 0)
+  expect_carried(search.field, earlier, source, 0)
 }
 
 test "a generator that's stuck on one number still gives sound matches" {

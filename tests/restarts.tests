@@ -119,3 +119,72 @@ test "a field can be kept while its grid changes, and a search can replace the o
   search = match_between(map, map, squared_gap, () => rng.next(), 7, 0, search.field)
   expect matches_of(search.field) == before
 }
+
+type Loss = erased | forbidden | cut_off
+
+test "a window whose earlier source is lost gets a guess, and the others keep theirs" {
+  var source = row([1, 2, 9])
+  match each(Loss.all) {
+    :erased => source.erase(Rect.sized(2, 0, 1, 1))
+    :forbidden => source.forbid(Rect.sized(2, 0, 1, 1))
+    :cut_off => source = row([1, 2])
+  }
+
+  stuck = each(0..2)
+  field =
+    match_between(row([1, 2, 3]), source, differ, () => u64(stuck), 1, 0, field_of_row()).field
+  expect sources_of(field) == [(1, 0), (stuck, 0), (0, 0)]
+}
+
+test "so does one whose earlier source is too near now, or is the window itself" {
+  grid = row([1, 2, 3, 4, 5])
+  earlier = match_between(grid, grid, differ, () => 1, 1, 0).field
+  expect sources_of(earlier) == List.filled(5, (1, 0))
+
+  near = match_within(grid, differ, () => 4, 1, 0, start_from: earlier).field
+  expect sources_of(near) == [(1, 0), (4, 0), (1, 0), (1, 0), (1, 0)]
+  far = match_within(grid, differ, () => 4, 1, 0, min_shift: 2, start_from: earlier).field
+  expect sources_of(far) == [(4, 0), (4, 0), (4, 0), (1, 0), (1, 0)]
+}
+
+test "a larger window loses the sources that it no longer fits" {
+  grid = Grid.filled_by(3, 3, at => at.x)
+  (stuck, was, now) = each((4, (1, 1), (1, 1)), (5, (2, 1), (0, 0)), (7, (1, 2), (0, 0)))
+  earlier = match_between(grid, grid, differ, () => u64(stuck), 1, 0).field
+  field = match_between(grid, grid, differ, () => 0, 2, 0, earlier).field
+  expect sources_of(earlier) == List.filled(9, was) and sources_of(field) == List.filled(4, now)
+}
+
+test "it's the new grid's holes that keep a window out of the regions" {
+  whole = row([1, 2, 3])
+  var holed = copy whole
+  holed.erase(Rect.sized(1, 0, 1, 1))
+  source = row(source_row)
+  with_hole = match_between(holed, source, differ, () => 0, 1, 0, field_of_row()).field
+  expect sources_of(with_hole) == sources_of(field_of_row())
+  expect with_hole.regions().sum(region => region.windows.size) == 2
+  mended = match_between(whole, source, differ, () => 0, 1, 0, with_hole).field
+  expect mended.regions() == field_of_row().regions()
+}
+
+test "an empty field is the same as none" {
+  map = heights()
+  empty = fill(map, squared_gap, () => 0).field
+  var rng = random.new(1)
+  expect matches_of(match_within(map, squared_gap, () => rng.next(), start_from: empty).field)
+    == matches_of(field_within(map))
+}
+
+test "the passes follow as in a new search, and are counted from 0" {
+  map = heights()
+  var rng = random.new(1)
+  var first = match_within(map, squared_gap, () => rng.next(), passes: 0)
+  guesses = first.field
+
+  var same_rng = copy rng
+  first.improve(() => rng.next(), 3)
+  again = match_within(map, squared_gap, () => same_rng.next(), passes: 3, start_from: guesses)
+  expect matches_of(again.field) == matches_of(first.field) and same_rng.next() == rng.next()
+  expect match_within(map, squared_gap, () => 0, passes: 1, start_from: first.field).passes_made
+    == 1
+}
