@@ -62,6 +62,9 @@ pub fn match_within<T: Owned>(
   }
 
   claim if succeeds { identical(result.distance(), old distance) }
+  claim if succeeds and start_from is some(earlier) {
+    result.is_no_worse_than(earlier) and (passes > 0 or result.keeps_sources_of(earlier))
+  }
 
   var found = Search.start(grid, grid, distance, random, window, min_shift else window, start_from)
   found.improve(random, passes)
@@ -84,6 +87,9 @@ pub fn match_between<T: Owned>(
   claim succeeds == search.can_match(target, source, window, 0)
   claim if succeeds { result.is_search_of(target, source, window, 0) }
   claim if succeeds { identical(result.distance(), old distance) }
+  claim if succeeds and start_from is some(earlier) {
+    result.is_no_worse_than(earlier) and (passes > 0 or result.keeps_sources_of(earlier))
+  }
 
   var found = Search.start(target, source, distance, random, window, 0, start_from)
   found.improve(random, passes)

@@ -3,7 +3,7 @@
 // A function that takes a closure is proved for the closures that it's given. These functions give
 // it one that can return anything at all, so that no proof leans on a good generator or a plain
 // test.
-import ./patchmatch { Distance, Filled, Grid, JoinRule, Point, Search, Side }
+import ./patchmatch { Distance, Field, Filled, Grid, JoinRule, Point, Search, Side }
 
 pub fn erase_where(edit grid: Grid<Int>, chosen: [(Point, Int)]) {
   grid.erase_where((cell, value) => chosen.has((cell, value)))
@@ -20,8 +20,17 @@ pub fn match_within(
   window: Side,
   passes: Size,
   min_shift: Side?,
+  start_from: read Field?,
 ) -> Search<Int> {
-  patchmatch.match_within(grid, distance, () => draws.pop() else 0, window, passes, min_shift)
+  patchmatch.match_within(
+    grid,
+    distance,
+    () => draws.pop() else 0,
+    window,
+    passes,
+    min_shift,
+    start_from,
+  )
 }
 
 pub fn match_between(
@@ -31,8 +40,17 @@ pub fn match_between(
   edit draws: List<u64>,
   window: Side,
   passes: Size,
+  start_from: read Field?,
 ) -> Search<Int> {
-  patchmatch.match_between(target, source, distance, () => draws.pop() else 0, window, passes)
+  patchmatch.match_between(
+    target,
+    source,
+    distance,
+    () => draws.pop() else 0,
+    window,
+    passes,
+    start_from,
+  )
 }
 
 pub fn improve(edit search: Search<Int>, edit draws: List<u64>, passes: Size) {

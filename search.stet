@@ -42,6 +42,7 @@ internal fn Search.start(
   claim succeeds == can_match(target, source, window, min_shift)
   claim if succeeds { result.is_search_of(target, source, window, min_shift) }
   claim if succeeds { identical(result.distance(), old distance) }
+  claim if succeeds and earlier is some(before) { result.keeps_sources_of(before) }
 
   matcher = Matcher.new(target, source, distance, window, min_shift)
   area = target.area().corners(window)
@@ -55,6 +56,8 @@ internal fn Search.start(
         matcher.is_allowed(at, found.source) and has_true_cost(at, found, matcher)
       }
     }
+
+    invariant if earlier is some(before) { keeps_sources(field, before, matcher) }
 
     first = if earlier?.get(corner) is some(was) and matcher.allows(corner, was.source) {
       was.source
@@ -73,6 +76,7 @@ internal fn Search.start(
 pub fn Search.improve(edit self, random: fn() -> u64, passes: Size = 1) {
   claim identical(@matcher, old @matcher)
   claim @field.is_step_from(old @field, @matcher)
+  claim passes > 0 or identical(@field, old @field)
 
   // No match gets worse, going by the cells themselves and not by the recorded costs.
   claim every corner: Point {
@@ -135,4 +139,30 @@ internal spec fn Search.is_search_of(
         none => not is_inside
       }
     }
+}
+
+// Whether each window has the source that its corner had in `earlier`, wherever that's allowed now.
+internal spec fn Search.keeps_sources_of(self, earlier: Field) -> Bool {
+  keeps_sources(@field, earlier, @matcher)
+}
+
+spec fn keeps_sources<T: Owned>(field: Field, earlier: Field, matcher: Matcher<T>) -> Bool {
+  every corner: Point {
+    if field.get(corner) is some(now)
+        and earlier.get(corner) is some(was)
+        and matcher.is_allowed(corner, was.source) {
+      now.source == was.source
+    }
+  }
+}
+
+// Whether no window's match costs more than its source in `earlier` would now, if that's allowed.
+internal spec fn Search.is_no_worse_than(self, earlier: Field) -> Bool {
+  every corner: Point {
+    if @field.get(corner) is some(now)
+        and earlier.get(corner) is some(was)
+        and @matcher.is_allowed(corner, was.source) {
+      now.cost <= @matcher.exact_cost(corner, was.source)
+    }
+  }
 }
