@@ -24,7 +24,8 @@ fn main() {
   map.erase_where((_, _) => rng.below(50) == 0)
   filled = fill(map, tile_distance, () => rng.next(), window: 3)
   search = match_within(filled.grid, tile_distance, () => rng.next(), window: 3)
-  Console.print("{search.field.regions().size} regions")
+  again = match_within(map, tile_distance, () => rng.next(), 3, 1, start_from: search.field)
+  Console.print("{search.field.regions().size} regions, and then {again.field.regions().size}")
 }
 END
 
