@@ -28,10 +28,21 @@ fn check_fill(edit rng: random.Rng) {
 }
 
 fn check_search(edit rng: random.Rng) {
-  grid = hills(400, 300, edit rng)
+  var grid = hills(400, 300, edit rng)
   field = match_within(grid, squared_gap, () => rng.next()).field
   if field.regions().sum(region => region.windows.size) != 394 * 294 { panic("a window was lost") }
   expect_close(field.total_cost(), field.area())
+
+  // The windows whose sources are forbidden now start from guesses, and two passes mend those.
+  grid.forbid(Rect.sized(100, 100, 40, 40))
+  again = match_within(grid, squared_gap, () => rng.next(), passes: 2, start_from: field).field
+  touching = Rect.sized(94, 94, 46, 46)
+  for corner in again.area().points() {
+    found = again.get(corner) else panic("a window has no match")
+    if touching.has(found.source) { panic("a forbidden source was carried over") }
+  }
+
+  expect_close(again.total_cost(), again.area())
 }
 
 // The noise alone gives two windows of 49 cells a cost of about 0.08, and a guess costs about 100.

@@ -120,6 +120,19 @@ test "a field can be kept while its grid changes, and a search can replace the o
   expect matches_of(search.field) == before
 }
 
+test "a loop can carry an optional field from each search to the next" {
+  var map = heights(), rng = random.new(1), latest: Field? = none
+  var costs = List<F64>()
+  for x in 0..3 {
+    search = match_within(map, squared_gap, () => rng.next(), passes: 2, start_from: latest)
+    latest = search.field
+    map.erase(Rect.sized(x, 0, 1, 1))
+    costs.push((try latest).total_cost())
+  }
+
+  expect costs[2] < costs[0]
+}
+
 type Loss = erased | forbidden | cut_off
 
 test "a window whose earlier source is lost gets a guess, and the others keep theirs" {
