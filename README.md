@@ -49,6 +49,7 @@ a little larger than the smallest pattern that matters. A window of 1 gives a fi
 |-|-|
 | `match_within(grid, distance, random, window: 7, passes: 6, min_shift: none)` | Matches every window to another in the same grid, at least `min_shift` cells away across or down. By default the two don't overlap. |
 | `match_between(target, source, distance, random, window: 7, passes: 6)` | Matches every window to one in another grid. |
+| `match_within(…, start_from: field)`, `match_between(…, start_from: field)` | Starts from an earlier field's sources, in place of guesses. See below. |
 | `search.improve(random, passes: 1)` | Makes more passes of the Search that those return. |
 | `fill(grid, distance, random, window: 7, passes: 6, rounds: 8)` | Fills the holes from the rest of the grid. More `passes` search harder, and more `rounds` smooth the seams. |
 | `fill_from(target, source, …)` | Fills them from another grid. The target may be all holes. |
@@ -67,6 +68,43 @@ On one core, with the defaults and F32 cells, matching a million windows takes a
 of 4000 by 3000, a hole of 50 by 50 takes 0.4 s to fill, and one of 500 by 500 takes 9 s. A fill's
 time goes by the number of windows that touch a hole, so scattered holes cost more than one of the
 same area.
+
+## Searching again after a change
+Keep a search's field, change your grid, and pass the field as `start_from`. One pass is then often
+enough, and most matches stay where they were.
+
+```stet
+import random
+import scope/patchmatch { Distance, Grid, Rect, match_within }
+
+fn height_distance(a: F64, b: F64) -> Distance { (a - b) * (a - b) }
+
+fn main() {
+  var heights = List.filled_by(64 * 64, i => (F64(i % 64) / 4.0).sin() + (F64(i / 64) / 3.0).sin())
+  var map = Grid.new(64, 64, heights), rng = random.new(1)
+  earlier = match_within(map, height_distance, () => rng.next()).field
+
+  for cell in Rect.sized(30, 30, 4, 4).points() { heights[cell.y * 64 + cell.x] += 0.2 }
+  map = Grid.new(64, 64, heights)
+  search = match_within(map, height_distance, () => rng.next(), passes: 1, start_from: earlier)
+
+  corners = search.field.area().points()
+  moved = corners.count(corner => search.field.offset(corner) != earlier.offset(corner))
+  Console.print("{moved} of {corners.size} windows have another source")
+}
+```
+
+- Each window starts with the source that the window at the same corner had. With `passes: 0` you
+  see just that start.
+- A window gets a guess if the earlier field has no such corner, or if that source isn't allowed
+  now. It may be outside the grid, touch a hole or a forbidden cell, or be nearer than `min_shift`.
+- The field may be any search's or any fill's, with other sizes of grid and window, and another
+  distance. Only its sources are used, so the costs and regions are the new search's. It's left as
+  it was, and is never a reason for a refusal. Fills don't take one.
+
+In ten height maps of 200 by 200 with 10 by 10 cells raised, one pass from the earlier field matched
+as well as a new search with six, and 4% of the windows got another source. A pass still visits
+every window, so it may also find a better match in ground that you didn't touch.
 
 ## Tiles that join up
 A join is two cells that are side by side (`:across`), or one above the other (`:down`). A rule gets
@@ -147,6 +185,9 @@ slow/importer.sh tries that from a separate project, so run it after changing a 
 - A search or a fill is refused only if it can't be done, for one of the three reasons above.
 - A search matches every window of its grid, and within one grid each match is at least `min_shift`
   away. A match's recorded cost is its real one.
+- Those two hold whatever field a search starts from. With no passes, each window has the source
+  that its corner had there, if that source is allowed now. After the call's passes, its match costs
+  no more than that source now would.
 - No window's match gets worse from one pass of a search to the next. A search borrows its grids, so
   they can't change under it.
 - A source window, in a search or a fill, lies inside its grid and touches no hole and no forbidden
@@ -172,6 +213,9 @@ before the mending, or else the same origins.
 - Which pairs `rule_from` allows, and that a rule is never given what lay in a hole.
 - That bad joins get mended, and at what cost. test/joins.sh tries 20 maps for each of the first four
   rows of that table. The other rows were measured once.
+- That a search from an earlier field guesses and makes its passes as a new one does, and that one
+  pass then gives good matches and moves few of them. test/restarts.sh tries those ten maps, and
+  allows 1.25 times the cost and a tenth of the windows.
 - That `Grid.filled_by` puts each value in the right cell, and which cells a `Rect` has. The claims
   about marks take `Rect.has` at its word.
 - That what lies in a hole is never compared, and changes no part of any call's answer.
