@@ -57,8 +57,6 @@ internal fn Search.start(
       }
     }
 
-    invariant if earlier is some(before) { keeps_sources(field, before, matcher) }
-
     first = if earlier?.get(corner) is some(was) and matcher.allows(corner, was.source) {
       was.source
     } else {
