@@ -183,29 +183,30 @@ slow/importer.sh tries that from a separate project, so run it after changing a 
   and they change no value. For `erase_where` and `forbid_where`, that's proved for a test that
   goes by just the cell's position and value.
 - A search or a fill is refused only if it can't be done, for one of the three reasons above.
-- A search matches every window of its grid, and within one grid each match is at least `min_shift`
-  away. A match's recorded cost is its real one.
-- Those two hold whatever field a search starts from. With no passes, each window has the source
-  that its corner had there, if that source is allowed now. After the call's passes, its match costs
-  no more than that source now would.
-- No window's match gets worse from one pass of a search to the next. A search borrows its grids, so
-  they can't change under it.
+- A search matches every window of its grid, and each match's recorded cost is its real one. In
+  `match_within`, each match is at least `min_shift` away.
+- Starting from an earlier field breaks none of these rules. If a window's earlier source is still
+  allowed, then with no passes the window keeps it. With passes it may get another source, but never
+  one that costs more on today's grids.
+- No window's match gets worse from one pass of a search to the next, though it may move to another
+  source that's just as good. A search borrows its grids, so they can't change under it.
 - A source window, in a search or a fill, lies inside its grid and touches no hole and no forbidden
   cell.
 - A fill leaves every cell that wasn't a hole as it was. Every hole gets an exact copy of the cell
   that's recorded as its origin, and that cell is neither a hole nor forbidden.
 - A fill's field has exactly the windows that touched a hole, with their real costs on the filled
-  grid. Each origin is where the match of a window that covers the hole puts that cell.
+  grid. Each filled cell comes from the match of one of the windows that cover it.
 - `bad_joins` has exactly the bad joins of the grid that you get, once each and in order. So if it's
   empty, every filled cell fits all its neighbors.
 - In a search, a window that's all holes is in no region. Every other matched window, in a search or
-  a fill, is in exactly one. A region's windows are joined and have its offset, and it has every
-  neighbor of theirs that has that offset too, apart from those that are all holes.
+  a fill, is in exactly one. A region's windows are connected and all have its offset. Two neighbors
+  that have the same offset are never in different regions.
 
-The search that mends joins isn't proved. Its answer is checked on every call, and a wrong one would
-be a panic. For a mended hole, that's how it's known that each match is to a source and each origin
-is led to by a match. It's also how it's known that each separate hole has fewer bad joins than
-before the mending, or else the same origins.
+Mending bad joins isn't proved. Instead, its answer is checked on every call that mends, and the fill
+panics unless:
+- Every source window is allowed, and every filled cell comes from the match of a window that covers
+  it. So after mending, the rules above about sources and origins rest on this check.
+- Each separate hole has fewer bad joins than before the mending, or else the same origins.
 
 ## What's only tested
 - Which holes are separate and which joins each one has, and that the mending starts from the fill
