@@ -6,7 +6,7 @@ import ./canvas { Canvas }
 import ./field { Match }
 import ./geometry { Point, Rect, corners_over, window_at }
 import ./job { Job }
-import ./joins { Join, JoinRule, joins_of }
+import ./joins { Join, Rule, joins_of }
 import ./palette { palette_of }
 
 // What a cell or a window had before a change.
@@ -14,7 +14,7 @@ type Undo = origin(Point, Point) | window(Point, Match)
 
 pub type Draft<T: Owned + Copy> {
   pub readonly job: read Job<T>,
-  pub readonly fits: JoinRule<T>,
+  pub readonly rule: Rule<T>,
   pub readonly palette: List<Point>,
   pub readonly canvas: Canvas<T>,
   // How many more joins are bad than when changes were last kept.
@@ -22,8 +22,8 @@ pub type Draft<T: Owned + Copy> {
   undos: List<Undo> = [],
 }
 
-pub fn Draft.new(take canvas: Canvas<T>, job: Job<T>, take fits: JoinRule<T>) -> Draft<T> {
-  Draft { job, fits, palette: palette_of(job.matcher), canvas }
+pub fn Draft.new(take canvas: Canvas<T>, job: Job<T>, take rule: Rule<T>) -> Draft<T> {
+  Draft { job, rule, palette: palette_of(job.matcher), canvas }
 }
 
 pub fn Draft.was_hole(self, cell: Point) -> Bool { @job.matcher.target.mark_at(cell) == :hole }
@@ -33,16 +33,16 @@ pub fn Draft.origin_of(self, cell: Point) -> Point {
 }
 
 pub fn Draft.is_bad(self, join: Join) -> Bool {
-  join.is_bad(@canvas.grid, @job.matcher.target, @fits)
+  join.is_bad(@canvas.grid, @job.matcher.target, @rule)
 }
 
 // Whether a join would fit if one of its cells were copied from an origin.
 pub fn Draft.would_fit(self, join: Join, cell: Point, origin: Point) -> Bool {
   value = @job.matcher.source.values.at(origin)
   if join.cell == cell {
-    @fits(value, @canvas.grid.values.get(join.other()) else return true, join.direction)
+    @rule.fits(value, @canvas.grid.values.get(join.other()) else return true, join.direction)
   } else {
-    @fits(@canvas.grid.values.get(join.cell) else return true, value, join.direction)
+    @rule.fits(@canvas.grid.values.get(join.cell) else return true, value, join.direction)
   }
 }
 

@@ -5,7 +5,7 @@ import ./geometry { Point, Rect }
 import ./grid { Grid, Side }
 import ./holes { touches_hole }
 import ./job { Effort, Job }
-import ./joins { Join, JoinRule, Judge }
+import ./joins { Join, JoinRule, Judge, Rule }
 import ./matcher { Distance, Measure }
 import ./mending { mend }
 import ./plane { Plane }
@@ -113,7 +113,7 @@ fn Filled.of_job<T: Owned + Copy>(
   var canvas = best_canvas(job, coarse_field(job, random), random)
 
   // The rule plays no part until now, so a hole that needs no mending is filled as without it.
-  bad_joins = mend(edit canvas, job, fits, random)
+  bad_joins = mend(edit canvas, job, Rule { fits }, random)
   Canvas { grid, origins, field } = take canvas
   Filled { grid, origins, field, bad_joins }
 }

@@ -10,6 +10,9 @@ pub data Join { cell: Point, direction: JoinDirection }
 // Says whether two values fit. It's given the left or upper one first.
 pub type JoinRule<T: Owned> = fn(T, T, JoinDirection) -> Bool
 
+// A fill's rule. A JoinRule owns its settings, which may be a large table, so this can't be copied.
+pub unique type Rule<T: Owned> { pub fits: JoinRule<T> }
+
 // The rule of a fill that's given none.
 pub fn allows_all<T: Owned>(_: T, _: T, _: JoinDirection) -> Bool { true }
 
@@ -43,15 +46,15 @@ pub fn bad_joins_in<T: Owned>(
   bounds: Rect,
   filled: Grid<T>,
   target: Grid<T>,
-  take fits: JoinRule<T>,
+  take rule: Rule<T>,
 ) -> List<Join> {
   proved require every cell: Point {
     if target.mark_at(cell) == :hole { bounds.has(cell) }
   }
 
-  claim Judge { filled, target, fits: old fits }.is_report(result)
+  claim Judge { filled, target, fits: old rule.fits }.is_report(result)
 
-  spec judge = Judge { filled, target, fits }
+  spec judge = Judge { filled, target, fits: rule.fits }
   area = bounds.grown(1)
   var found = List<Join>()
   for y in area.top..area.bottom {
@@ -60,8 +63,8 @@ pub fn bad_joins_in<T: Owned>(
 
       across = Join { cell: Point { x, y }, direction: :across }
       down = Join { ..across, direction: :down }
-      if across.is_bad(filled, target, fits) { found.push(across) }
-      if down.is_bad(filled, target, fits) { found.push(down) }
+      if across.is_bad(filled, target, rule) { found.push(across) }
+      if down.is_bad(filled, target, rule) { found.push(down) }
     }
   }
 
@@ -72,14 +75,14 @@ internal fn Join.is_bad<T: Owned>(
   self,
   filled: Grid<T>,
   target: Grid<T>,
-  take fits: JoinRule<T>,
+  take rule: Rule<T>,
 ) -> Bool {
-  claim result == Judge { filled, target, fits: old fits }.is_bad(self)
+  claim result == Judge { filled, target, fits: old rule.fits }.is_bad(self)
 
   (target.mark_at(@cell) == :hole or target.mark_at(@other()) == :hole)
     and filled.get(@cell) is some(first)
     and filled.get(@other()) is some(second)
-    and not fits(first, second, @direction)
+    and not rule.fits(first, second, @direction)
 }
 
 // All that decides which joins are bad. `target` is the grid as it was given, with its holes.

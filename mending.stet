@@ -9,7 +9,7 @@ import ./cures { best_cure }
 import ./draft { Draft }
 import ./geometry { Point }
 import ./job { Job }
-import ./joins { Join, JoinRule, Judge, bad_joins_in, joins_around, joins_of }
+import ./joins { Join, Judge, Rule, bad_joins_in, joins_around, joins_of }
 import ./settling { settle }
 import ./sources { below }
 
@@ -21,21 +21,21 @@ const spare_steps = 300
 pub fn mend<T: Owned + Copy>(
   edit canvas: Canvas<T>,
   job: Job<T>,
-  take fits: JoinRule<T>,
+  take rule: Rule<T>,
   random: fn() -> u64,
 ) -> List<Join> {
   proved require canvas.is_finished(job)
   claim canvas.is_finished(job)
-  claim Judge { filled: canvas.grid, target: job.matcher.target, fits: old fits }.is_report(result)
-  claim identical(canvas, old canvas) or harms_no_hole(canvas, old canvas, job, old fits)
+  claim Judge { filled: canvas.grid, target: job.matcher.target, fits: old rule.fits }.is_report(result)
+  claim identical(canvas, old canvas) or harms_no_hole(canvas, old canvas, job, old rule)
 
   target = job.matcher.target
-  if bad_joins_in(canvas.origins.area, canvas.grid, target, fits).is_empty() { return [] }
-  draft = mended_draft(canvas, job, fits, random)
+  if bad_joins_in(canvas.origins.area, canvas.grid, target, rule).is_empty() { return [] }
+  draft = mended_draft(canvas, job, rule, random)
   mended = Canvas.rebuilt(job, draft.canvas.field, draft.canvas.origins)
-  if not harms_no_hole(mended, canvas, job, fits) { panic("mending made a hole worse") }
+  if not harms_no_hole(mended, canvas, job, rule) { panic("mending made a hole worse") }
   canvas = mended
-  bad_joins_in(canvas.origins.area, canvas.grid, target, fits)
+  bad_joins_in(canvas.origins.area, canvas.grid, target, rule)
 }
 
 // Whether each separate hole has fewer bad joins than it had, or else the same origins.
@@ -43,24 +43,24 @@ fn harms_no_hole<T: Owned>(
   now: Canvas<T>,
   was: Canvas<T>,
   job: Job<T>,
-  take fits: JoinRule<T>,
+  take rule: Rule<T>,
 ) -> Bool {
   target = job.matcher.target
   job.holes.separate(was.field.window).all(hole => {
     joins = joins_around(hole, target)
     hole.all(cell => now.origins.at(cell) == was.origins.at(cell))
-      or joins.count(join => join.is_bad(now.grid, target, fits))
-        < joins.count(join => join.is_bad(was.grid, target, fits))
+      or joins.count(join => join.is_bad(now.grid, target, rule))
+        < joins.count(join => join.is_bad(was.grid, target, rule))
   })
 }
 
 fn mended_draft<T: Owned + Copy>(
   canvas: Canvas<T>,
   job: Job<T>,
-  take fits: JoinRule<T>,
+  take rule: Rule<T>,
   random: fn() -> u64,
 ) -> Draft<T> {
-  var draft = Draft.new(canvas, job, fits)
+  var draft = Draft.new(canvas, job, rule)
   for hole in job.holes.separate(canvas.field.window) {
     mend_hole(edit draft, hole, random)
     changed = hole.filter(cell => draft.origin_of(cell) != canvas.origins.at(cell))

@@ -11,7 +11,8 @@ fn is_near(first: Int, second: Int, _: JoinDirection) -> Bool { (first - second)
 // The canvas whose two holes are copied from these columns of the source.
 fn canvas_from(job: Job<Int>, left: Int, right: Int) -> Canvas<Int> {
   var rng = random.new(1)
-  var draft = Draft.new(Canvas.grown(job, () => rng.next()), job, is_near)
+  rule = Rule<Int> { fits: is_near }
+  var draft = Draft.new(Canvas.grown(job, () => rng.next()), job, rule)
   _ = draft.place(Point { x: 1, y: 0 }, Point { x: left, y: 0 })
   _ = draft.place(Point { x: 3, y: 0 }, Point { x: right, y: 0 })
   draft.canvas
@@ -22,11 +23,12 @@ test "the last check refuses a hole that got worse, or was redrawn for nothing" 
   target.erase_where((at, _) => at.x % 2 == 1)
   source = Grid.filled_by(4, 1, at => at.x)
   job = Job.new(target, source, gap, 1, Effort { passes: 0, rounds: 0 })
+  rule = Rule<Int> { fits: is_near }
   was = canvas_from(job, 3, 0)
-  expect harms_no_hole(was, was, job, is_near)
-  expect harms_no_hole(canvas_from(job, 0, 0), was, job, is_near)
-  expect not harms_no_hole(canvas_from(job, 0, 1), was, job, is_near)
+  expect harms_no_hole(was, was, job, rule)
+  expect harms_no_hole(canvas_from(job, 0, 0), was, job, rule)
+  expect not harms_no_hole(canvas_from(job, 0, 1), was, job, rule)
 
   // This has fewer bad joins in all, but the second hole has one more.
-  expect not harms_no_hole(canvas_from(job, 0, 3), was, job, is_near)
+  expect not harms_no_hole(canvas_from(job, 0, 3), was, job, rule)
 }
