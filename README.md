@@ -109,6 +109,7 @@ every window, so it may also find a better match in ground that you didn't touch
 ## Tiles that join up
 A join is two cells that are side by side (`:across`), or one above the other (`:down`). A rule gets
 the left or upper value first, and says whether the two fit. Like a distance, it's a named function.
+To give it a table, pass `is_listed(_, _, _, pairs)`. That costs only the time of your lookups.
 
 ```stet
 fn is_gentle(first: Int, second: Int, _: JoinDirection) -> Bool { (first - second).abs() <= 700 }

@@ -14,7 +14,7 @@ type Undo = origin(Point, Point) | window(Point, Match)
 
 pub type Draft<T: Owned + Copy> {
   pub readonly job: read Job<T>,
-  pub readonly rule: Rule<T>,
+  pub readonly rule: read Rule<T>,
   pub readonly palette: List<Point>,
   pub readonly canvas: Canvas<T>,
   // How many more joins are bad than when changes were last kept.
@@ -22,7 +22,7 @@ pub type Draft<T: Owned + Copy> {
   undos: List<Undo> = [],
 }
 
-pub fn Draft.new(take canvas: Canvas<T>, job: Job<T>, take rule: Rule<T>) -> Draft<T> {
+pub fn Draft.new(take canvas: Canvas<T>, job: Job<T>, rule: Rule<T>) -> Draft<T> {
   Draft { job, rule, palette: palette_of(job.matcher), canvas }
 }
 

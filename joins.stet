@@ -46,13 +46,13 @@ pub fn bad_joins_in<T: Owned>(
   bounds: Rect,
   filled: Grid<T>,
   target: Grid<T>,
-  take rule: Rule<T>,
+  rule: Rule<T>,
 ) -> List<Join> {
   proved require every cell: Point {
     if target.mark_at(cell) == :hole { bounds.has(cell) }
   }
 
-  claim Judge { filled, target, fits: old rule.fits }.is_report(result)
+  claim Judge { filled, target, fits: rule.fits }.is_report(result)
 
   spec judge = Judge { filled, target, fits: rule.fits }
   area = bounds.grown(1)
@@ -71,13 +71,8 @@ pub fn bad_joins_in<T: Owned>(
   found
 }
 
-internal fn Join.is_bad<T: Owned>(
-  self,
-  filled: Grid<T>,
-  target: Grid<T>,
-  take rule: Rule<T>,
-) -> Bool {
-  claim result == Judge { filled, target, fits: old rule.fits }.is_bad(self)
+internal fn Join.is_bad<T: Owned>(self, filled: Grid<T>, target: Grid<T>, rule: Rule<T>) -> Bool {
+  claim result == Judge { filled, target, fits: rule.fits }.is_bad(self)
 
   (target.mark_at(@cell) == :hole or target.mark_at(@other()) == :hole)
     and filled.get(@cell) is some(first)

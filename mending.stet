@@ -21,13 +21,13 @@ const spare_steps = 300
 pub fn mend<T: Owned + Copy>(
   edit canvas: Canvas<T>,
   job: Job<T>,
-  take rule: Rule<T>,
+  rule: Rule<T>,
   random: fn() -> u64,
 ) -> List<Join> {
   proved require canvas.is_finished(job)
   claim canvas.is_finished(job)
-  claim Judge { filled: canvas.grid, target: job.matcher.target, fits: old rule.fits }.is_report(result)
-  claim identical(canvas, old canvas) or harms_no_hole(canvas, old canvas, job, old rule)
+  claim Judge { filled: canvas.grid, target: job.matcher.target, fits: rule.fits }.is_report(result)
+  claim identical(canvas, old canvas) or harms_no_hole(canvas, old canvas, job, rule)
 
   target = job.matcher.target
   if bad_joins_in(canvas.origins.area, canvas.grid, target, rule).is_empty() { return [] }
@@ -39,12 +39,7 @@ pub fn mend<T: Owned + Copy>(
 }
 
 // Whether each separate hole has fewer bad joins than it had, or else the same origins.
-fn harms_no_hole<T: Owned>(
-  now: Canvas<T>,
-  was: Canvas<T>,
-  job: Job<T>,
-  take rule: Rule<T>,
-) -> Bool {
+fn harms_no_hole<T: Owned>(now: Canvas<T>, was: Canvas<T>, job: Job<T>, rule: Rule<T>) -> Bool {
   target = job.matcher.target
   job.holes.separate(was.field.window).all(hole => {
     joins = joins_around(hole, target)
@@ -57,7 +52,7 @@ fn harms_no_hole<T: Owned>(
 fn mended_draft<T: Owned + Copy>(
   canvas: Canvas<T>,
   job: Job<T>,
-  take rule: Rule<T>,
+  rule: Rule<T>,
   random: fn() -> u64,
 ) -> Draft<T> {
   var draft = Draft.new(canvas, job, rule)
