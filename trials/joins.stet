@@ -1,38 +1,8 @@
 // Fills holes in coasts and height maps with and without a rule for joins, and compares the bad
 // joins, the costs and the times.
-import patchmatch {
-  Distance, Filled, Grid, JoinDirection, JoinRule, Point, Rect, Side, fill, rule_from,
-}
+import patchmatch { Distance, Filled, Grid, JoinDirection, JoinRule, Rect, Side, fill, rule_from }
 import random
-
-fn wave(x: Int, y: Int, map: Int) -> F64 {
-  k = F64(map)
-  (0.23 * F64(x) + k).sin() + (0.31 * F64(y) + 2.0 * k).sin() + (0.37 * F64(x + y) + 3.0 * k).sin()
-}
-
-// A tile has a bit for each of its corners that's land.
-fn tile_at(at: Point, map: Int) -> Int {
-  [(0, 0, 1), (1, 0, 2), (0, 1, 4), (1, 1, 8)].sum(((x, y, bit)) => {
-    if wave(at.x + x, at.y + y, map) > 0.0 { bit } else { 0 }
-  })
-}
-
-fn height_at(at: Point, map: Int) -> Int {
-  (1000.0 * wave(at.x, at.y, map)).floor().to_int() else panic("a wave is finite")
-}
-
-fn differ(a: Int, b: Int) -> Distance {
-  if a == b { 0.0 } else { 1.0 }
-}
-
-fn squared_gap(a: Int, b: Int) -> Distance { F64((a - b) * (a - b)) }
-
-fn corners_agree(first: Int, second: Int, direction: JoinDirection) -> Bool {
-  match direction {
-    :across => ((first >> 1) & 5) == (second & 5)
-    :down => (first >> 2) == (second & 3)
-  }
-}
+import ./terrain { corners_agree, differ, height_at, squared_gap, tile_at }
 
 fn is_gentle(first: Int, second: Int, _: JoinDirection) -> Bool { (first - second).abs() <= 700 }
 

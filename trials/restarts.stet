@@ -1,15 +1,8 @@
 // Raises a few cells of some height maps, and compares one pass from the earlier field with a new
 // search.
-import patchmatch { Distance, Grid, Point, Rect, match_within }
+import patchmatch { Grid, Rect, match_within }
 import random
-
-fn height_at(at: Point, map: Int) -> Int {
-  (x, y, k) = (F64(at.x), F64(at.y), F64(map))
-  wave = (0.23 * x + k).sin() + (0.31 * y + 2.0 * k).sin() + (0.37 * (x + y) + 3.0 * k).sin()
-  (1000.0 * wave).floor().to_int() else panic("a wave is finite")
-}
-
-fn squared_gap(a: Int, b: Int) -> Distance { F64((a - b) * (a - b)) }
+import ./terrain { height_at, squared_gap }
 
 fn main() {
   raised = Rect.sized(90, 90, 10, 10)

@@ -1,10 +1,7 @@
 // Fills a deep hole in maps of thin roads, at full size, and counts the seeds that mend each one.
-import patchmatch { Distance, Grid, Rect, fill }
+import patchmatch { Grid, Rect, fill }
 import random
-
-fn differ(a: Int, b: Int) -> Distance {
-  if a == b { 0.0 } else { 1.0 }
-}
+import ./terrain { differ }
 
 // Whether at least 17 of seeds 1 to 20 give back the map exactly.
 fn is_mended(map: Grid<Int>, hole: Rect) -> Bool {

@@ -1,12 +1,9 @@
 // Times fills whose rule for joins, or whose distance, is given a large table as its setting.
 import patchmatch { Distance, Filled, Grid, JoinDirection, JoinRule, Point, Rect, fill }
 import random
+import ./terrain { differ }
 
 type Pairs = Set<(Int, Int)>
-
-fn differ(a: Int, b: Int) -> Distance {
-  if a == b { 0.0 } else { 1.0 }
-}
 
 fn looked_up(a: Int, b: Int, distances: List<List<Distance>>) -> Distance { distances[a][b] }
 
