@@ -63,7 +63,7 @@ pub fn match_within<T: Owned>(
 
   claim if succeeds { identical(result.distance(), old distance) }
   claim if succeeds and start_from is some(earlier) {
-    result.is_no_worse_than(earlier) and (passes > 0 or result.keeps_sources_of(earlier))
+    result.is_started_from(earlier) and (passes > 0 or result.keeps_sources_of(earlier))
   }
 
   var found = Search.start(grid, grid, distance, random, window, min_shift else window, start_from)
@@ -88,7 +88,7 @@ pub fn match_between<T: Owned>(
   claim if succeeds { result.is_search_of(target, source, window, 0) }
   claim if succeeds { identical(result.distance(), old distance) }
   claim if succeeds and start_from is some(earlier) {
-    result.is_no_worse_than(earlier) and (passes > 0 or result.keeps_sources_of(earlier))
+    result.is_started_from(earlier) and (passes > 0 or result.keeps_sources_of(earlier))
   }
 
   var found = Search.start(target, source, distance, random, window, 0, start_from)

@@ -10,6 +10,8 @@ import ./problem { Problem }
 pub type Search<T: Owned> {
   matcher: Matcher<T>,
   corners: List<Point>,
+  // The field that it started from.
+  earlier: Field?,
   pub readonly field: Field,
   pub readonly passes_made: Size = 0,
 }
@@ -26,6 +28,8 @@ pub type Search<T: Owned> {
       @field.is_blank(corner) == is_all_holes(@matcher.target, corner, @field.window)
     }
   }
+  // A window gives up its earlier source, if that's still allowed, only for one that costs less.
+  claim if @earlier is some(before) { keeps_or_beats(@field, before, @matcher) }
 
 // Gives each window of the target its source in `earlier` if that's allowed now, or else a guess.
 internal fn Search.start(
@@ -42,7 +46,9 @@ internal fn Search.start(
   claim succeeds == can_match(target, source, window, min_shift)
   claim if succeeds { result.is_search_of(target, source, window, min_shift) }
   claim if succeeds { identical(result.distance(), old distance) }
-  claim if succeeds and earlier is some(before) { result.keeps_sources_of(before) }
+  claim if succeeds and earlier is some(before) {
+    result.is_started_from(before) and result.keeps_sources_of(before)
+  }
 
   matcher = Matcher.new(target, source, distance, window, min_shift)
   area = target.area().corners(window)
@@ -67,12 +73,12 @@ internal fn Search.start(
     field.assign(corner, first, matcher)
   }
 
-  Search { matcher, corners, field }
+  Search { matcher, corners, earlier, field }
 }
 
 // Makes more passes. In each, every window tries its neighbors' offsets and then some random ones.
 pub fn Search.improve(edit self, random: fn() -> u64, passes: Size = 1) {
-  claim identical(@matcher, old @matcher)
+  claim identical(@matcher, old @matcher) and identical(@earlier, old @earlier)
   claim @field.is_step_from(old @field, @matcher)
   claim passes > 0 or identical(@field, old @field)
 
@@ -154,13 +160,19 @@ spec fn keeps_sources<T: Owned>(field: Field, earlier: Field, matcher: Matcher<T
   }
 }
 
-// Whether no window's match costs more than its source in `earlier` would now, if that's allowed.
-internal spec fn Search.is_no_worse_than(self, earlier: Field) -> Bool {
+// Whether this search is bound to `earlier`, by the last of Search's claims.
+internal spec fn Search.is_started_from(self, earlier: Field) -> Bool {
+  @earlier is some(kept) and identical(kept, earlier)
+}
+
+// Whether each window has its source in `earlier`, wherever that's allowed now, or else one that
+// costs less than that would now.
+spec fn keeps_or_beats<T: Owned>(field: Field, earlier: Field, matcher: Matcher<T>) -> Bool {
   every corner: Point {
-    if @field.get(corner) is some(now)
+    if field.get(corner) is some(now)
         and earlier.get(corner) is some(was)
-        and @matcher.is_allowed(corner, was.source) {
-      now.cost <= @matcher.exact_cost(corner, was.source)
+        and matcher.is_allowed(corner, was.source) {
+      now.source == was.source or now.cost < matcher.exact_cost(corner, was.source)
     }
   }
 }

@@ -124,6 +124,30 @@ test "between grids, any earlier field gives sound matches, and its allowed sour
   expect_carried(search.field, earlier, source, 0)
 }
 
+test "in any later pass, a window gives up an allowed earlier source only for a cheaper one" (
+  history: Earlier,
+  sketches: (Sketch, Sketch),
+  window: Window,
+  seed: u8,
+) {
+  (target, source) = (drawn(sketches.0), drawn(sketches.1))
+  var rng = random.new(seed)
+  earlier = history.field(edit rng) else return
+  var search = match_between(target, source, gap, () => rng.next(), window, 1, earlier) catch _ {
+    return
+  }
+
+  for _ in 0..3 {
+    for corner in windows_of(target, window) {
+      (was, now) = (earlier.get(corner) else continue, try search.field.get(corner))
+      if now.source == was.source or not is_clear(source, was.source, window) { continue }
+      expect now.cost < cost_of(target, corner, source, was.source, window)
+    }
+
+    search.improve(() => rng.next())
+  }
+}
+
 test "a generator that's stuck on one number still gives sound matches" {
   grid = Grid.filled_by(9, 8, point => point.x * point.y)
   stuck = each(u64(0), u64(7), u64.max_value())
