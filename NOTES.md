@@ -21,6 +21,7 @@ None.
     without it. One that would have had none gets the same values and origins.
 12. Each match's cost is its real one, on the grids and by the distance that I give now, whatever
     field the search started from.
+13. A window gives up its earlier source, if that's still allowed, only for one that costs less.
 
 ## Other rules that a user would notice
 - A grid has at least one cell, and its cells have to make its width times its height.
@@ -33,7 +34,9 @@ None.
 - A window's cost is a plain sum, so one infinite or huge distance makes all its matches tie.
 - A fill accepts a window of 1. Nothing is then compared, so the holes get arbitrary source cells.
 - When two matches tie, a window takes the offset of a neighbor that the pass has already visited.
-  So a match may move in a pass without getting better, and flat ground forms large regions.
+  So a match may move in a pass without getting better, and flat ground forms large regions. By
+  rule 13, a window that still has its earlier source keeps it. Once it has found a cheaper one, it
+  settles ties like any other.
 - In a search, a window that's all holes still gets a match, at a cost of 0.
 - A search may start from any earlier field, which is left as it was. A window starts with the source
   that its corner had there, however poor that is now, and then takes no random number.

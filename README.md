@@ -96,6 +96,8 @@ fn main() {
 
 - Each window starts with the source that the window at the same corner had. With `passes: 0` you
   see just that start.
+- It gives that source up only for one that costs less, even in passes that you make later. So flat
+  ground may stay in smaller regions than more passes of a new search would give.
 - A window gets a guess if the earlier field has no such corner, or if that source isn't allowed
   now. It may be outside the grid, touch a hole or a forbidden cell, or be nearer than `min_shift`.
 - The field may be any search's or any fill's, with other sizes of grid and window, and another
@@ -187,10 +189,11 @@ slow/importer.sh tries that from a separate project, so run it after changing a 
 - A search matches every window of its grid, and each match's recorded cost is its real one. In
   `match_within`, each match is at least `min_shift` away.
 - Starting from an earlier field breaks none of these rules. If a window's earlier source is still
-  allowed, then with no passes the window keeps it. With passes it may get another source, but never
-  one that costs more on today's grids.
-- No window's match gets worse from one pass of a search to the next, though it may move to another
-  source that's just as good. A search borrows its grids, so they can't change under it.
+  allowed, then with no passes the window keeps it. After any passes, including later ones, it has
+  either that source or one that costs less on today's grids.
+- No window's match gets worse from one pass of a search to the next, though unless it has its
+  earlier source, it may move to another that's just as good. A search borrows its grids, so they
+  can't change under it.
 - A source window, in a search or a fill, lies inside its grid and touches no hole and no forbidden
   cell.
 - A fill leaves every cell that wasn't a hole as it was. Every hole gets an exact copy of the cell

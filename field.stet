@@ -107,22 +107,29 @@ internal fn Direction.of_pass(index: Int) -> Direction {
   if index % 2 == 0 { :forward } else { :backward }
 }
 
-// Makes one pass over some matched windows, which are listed a row at a time.
+// Makes one pass over some matched windows, which are listed a row at a time. A window that has the
+// same source as in `earlier` only gives it up for one that costs less.
 internal fn Field.pass<T: Owned>(
   edit self,
   corners: [Point],
   direction: Direction,
   matcher: Matcher<T>,
   random: fn() -> u64,
+  earlier: read Field? = none,
 ) {
   claim @is_step_from(old self, matcher)
+  claim if earlier is some(held) { @holds_ties(old self, held) }
 
   for i in 0..corners.size {
     // Each step replaces one match by one that's no worse, and such steps add up to one.
     invariant @is_step_from(old self, matcher)
+    invariant if earlier is some(held) { @holds_ties(old self, held) }
 
     corner = corners[if direction == :forward { i } else { corners.size - 1 - i }]
-    @put(corner, @improved(corner, @match_of(corner), direction, matcher, random))
+    current = @match_of(corner)
+    found = @improved(corner, current, direction, matcher, random)
+    is_held = earlier?.get(corner)?.source == current.source
+    if found.cost < current.cost or not is_held { @put(corner, found) }
   }
 }
 
@@ -264,6 +271,15 @@ internal spec fn Field.is_step_from<T: Owned>(self, before: Field, matcher: Matc
     match before.get(corner) {
       some(was) => @get(corner) is some(now) and may_replace(corner, now, was, matcher)
       none => @get(corner) is none
+    }
+  }
+}
+
+// Each window whose source in `before` was the one in `held` still has it, or one that costs less.
+spec fn Field.holds_ties(self, before: Field, held: Field) -> Bool {
+  every corner: Point {
+    if before.get(corner) is some(was) and held.get(corner)?.source == was.source {
+      @get(corner) is some(now) and (now.source == was.source or now.cost < was.cost)
     }
   }
 }

@@ -45,6 +45,7 @@ pub type JoinRule<T: Owned> = joins.JoinRule<T>
 //
 // Each window starts with the source that its corner had in `start_from`, which may be any search's
 // or fill's field. If it had none, or that source isn't allowed in this search, it gets a guess.
+// Otherwise it only gives that source up for one that costs less, in these passes or later ones.
 pub fn match_within<T: Owned>(
   grid: Grid<T>,
   take distance: fn(T, T) -> Distance,

@@ -91,7 +91,7 @@ pub fn Search.improve(edit self, random: fn() -> u64, passes: Size = 1) {
   }
 
   for _ in 0..passes {
-    @field.pass(@corners, Direction.of_pass(@passes_made), @matcher, random)
+    @field.pass(@corners, Direction.of_pass(@passes_made), @matcher, random, @earlier)
     @passes_made += 1
   }
 }

@@ -180,6 +180,14 @@ test "it's the new grid's holes that keep a window out of the regions" {
   expect mended.regions() == field_of_row().regions()
 }
 
+// Every match costs 0. The first three windows have earlier sources, and the rest guess 0.
+test "on flat ground, only the windows that had to guess take a neighbor's offset" {
+  flat = row([0; 9])
+  earlier = match_between(row([0; 3]), flat, differ, () => 4, 1, 0).field
+  field = match_between(row([0; 6]), flat, differ, () => 0, 1, 1, earlier).field
+  expect sources_of(field).map(((x, _)) => x) == [4, 4, 4, 5, 6, 7]
+}
+
 test "an empty field is the same as none" {
   map = heights()
   empty = fill(map, squared_gap, () => 0).field
