@@ -1,0 +1,44 @@
+// Fills holes in small things that lie in a large, empty map, so that every good match is near the
+// hole.
+import patchmatch { Grid, Point, Rect, fill }
+import random
+import ./terrain { differ }
+
+// Panics unless at least 18 of seeds 1 to 20 give back the map exactly.
+fn check(map: Grid<Int>, hole: Rect) {
+  var grid = copy map, mended = 0
+  grid.erase(hole)
+  for seed in 1..=20 {
+    var rng = random.new(seed)
+    if fill(grid, differ, () => rng.next()).grid.cells() == map.cells() { mended += 1 }
+  }
+
+  Log.line("{mended} of 20 seeds mend {hole} in {map.width()} by {map.height()}")
+  if mended < 18 { panic("that trial fell short") }
+}
+
+fn map_of(width: Int, height: Int, is_line: fn(Point) -> Bool) -> Grid<Int> {
+  Grid.filled_by(width, height, at => if is_line(at) { 1 } else { 0 })
+}
+
+fn check_road(width: Int, height: Int) {
+  map = map_of(width, height, at => Rect.sized(20, 120, 200, 1).has(at))
+  check(map, Rect.sized(120, 120, 1, 1))
+  check(map, Rect.sized(120, 119, 3, 3))
+  check(map, Rect.sized(120, 115, 10, 10))
+}
+
+fn check_other_lines() {
+  down = map_of(4000, 3000, at => Rect.sized(3700, 2700, 1, 200).has(at))
+  check(down, Rect.sized(3700, 2800, 1, 1))
+  slanting = map_of(4000, 3000, at => at.x - at.y == 1000 and 2700 <= at.y < 2900)
+  check(slanting, Rect.sized(3800, 2800, 1, 1))
+  (yard, inside) = (Rect.sized(3700, 2700, 40, 31), Rect.sized(3701, 2701, 38, 29))
+  check(map_of(4000, 3000, at => yard.has(at) and not inside.has(at)), Rect.sized(3720, 2700, 1, 1))
+}
+
+fn main() {
+  check_road(1000, 1000)
+  check_road(4000, 3000)
+  check_other_lines()
+}
