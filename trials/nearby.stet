@@ -1,16 +1,16 @@
 // Fills holes in small things that lie in a large, empty map, so that every good match is near the
 // hole.
-import patchmatch { Grid, Point, Rect, fill }
+import patchmatch { Grid, Point, Rect, Side, fill }
 import random
 import ./terrain { differ }
 
 // Panics unless at least 18 of seeds 1 to 20 give back the map exactly.
-fn check(map: Grid<Int>, hole: Rect) {
+fn check(map: Grid<Int>, hole: Rect, window: Side = 7) {
   var grid = copy map, mended = 0
   grid.erase(hole)
   for seed in 1..=20 {
     var rng = random.new(seed)
-    if fill(grid, differ, () => rng.next()).grid.cells() == map.cells() { mended += 1 }
+    if fill(grid, differ, () => rng.next(), window).grid.cells() == map.cells() { mended += 1 }
   }
 
   Log.line("{mended} of 20 seeds mend {hole} in {map.width()} by {map.height()}")
@@ -37,8 +37,22 @@ fn check_other_lines() {
   check(map_of(4000, 3000, at => yard.has(at) and not inside.has(at)), Rect.sized(3720, 2700, 1, 1))
 }
 
+// Squares that are larger than the window need the smaller grids, whose targets are cut out of the
+// map, and so have other positions than their sources.
+fn check_tartan(square: Side) {
+  cloth = Rect.sized(3712, 2704, 8 * square, 8 * square)
+  map = Grid.filled_by(4000, 3000, at => {
+    if cloth.has(at) { 1 + at.x / square % 2 + 2 * (at.y / square % 2) } else { 0 }
+  })
+
+  inset = 5 * square / 2
+  check(map, Rect.sized(cloth.left + inset, cloth.top + inset, 3 * square, 3 * square), window: 3)
+}
+
 fn main() {
   check_road(1000, 1000)
   check_road(4000, 3000)
   check_other_lines()
+  check_tartan(4)
+  check_tartan(8)
 }
