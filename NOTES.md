@@ -54,6 +54,8 @@ None.
   rest. A tie goes to the one that was grown from the rim. Holes that are less than a window apart
   count as one.
 - In both of those choices the sums are exact, so a huge distance doesn't drown the small ones.
+- More ground far away doesn't make a fill less likely to find a good match near a hole. `fill_from`
+  favors the same places in its source, so filling a grid from itself is the same as `fill`.
 - Whether a thin line lies on an odd or an even row or column doesn't decide how well it's carried
   across a hole.
 - A deep hole's second fill starts from smaller grids, which get all the `passes` and a third of the

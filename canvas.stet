@@ -2,14 +2,15 @@
 import ./field { Direction, Field, has_true_cost, same_costs }
 import ./geometry { Point, window_at }
 import ./grid { Grid }
+import ./guesses { guess, looks_in }
 import ./job { Job }
 import ./matcher { Measure }
 import ./plane { Plane }
 import ./scales { suggested_source }
 import ./vote { proposals_for, vote }
 
-// The rim gets this many times the passes of another layer. It has no matched neighbors to start
-// from, and all the other layers build on it.
+// The rim gets this many times the looks and passes of another layer. It has no matched neighbors
+// to start from, and all the other layers build on it.
 const rim_factor = 5
 
 pub data Canvas<T: Owned> { grid: Grid<T>, origins: Plane<Point?>, field: Field }
@@ -36,12 +37,14 @@ pub fn Canvas.grown<T: Owned + Copy>(job: Job<T>, random: fn() -> u64) -> Canvas
     invariant canvas.is_faithful(job)
 
     matcher = job.matcher.with_target(canvas.grid)
+    factor = if depth == rim { rim_factor } else { 1 }
+    looks = factor * looks_in(job)
     for corner in layer {
-      canvas.field.assign(corner, matcher.sources.pick(random), matcher)
+      source = guess(corner, corner.plus(job.start), looks, matcher, random)
+      canvas.field.assign(corner, source, matcher)
     }
 
-    passes = if depth == rim { rim_factor * job.effort.passes } else { job.effort.passes }
-    for pass in 0..passes {
+    for pass in 0..factor * job.effort.passes {
       canvas.field.pass(layer, Direction.of_pass(pass), matcher, random)
     }
 

@@ -5,7 +5,7 @@ import ./grid { Side }
 import ./matcher { Distance, Matcher, Measure }
 import ./plane { Plane }
 import ./regions { Region, are_regions_of, regions_of }
-import ./sources { Sources, below }
+import ./sources { Sources, pick_in }
 
 // `source` is the top left corner of the source window. `cost` is the sum of the distances from the
 // window's cells, apart from its holes, to the source's.
@@ -186,9 +186,7 @@ fn best_of_random<T: Owned>(
   var radius = max(area.width(), area.height()) / 2
   while radius >= 1 {
     near = window_at(best.source, 1).grown(radius).overlap(area)
-    x = near.left + below(near.width(), random)
-    y = near.top + below(near.height(), random)
-    best = better(corner, best, Point { x, y }, matcher)
+    best = better(corner, best, pick_in(near, random), matcher)
     radius /= 2
   }
 

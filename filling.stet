@@ -165,7 +165,8 @@ fn field_in_blocks<T: Owned + Copy>(job: Job<T>, side: Side, random: fn() -> u64
     .grown(window)
     .overlap(blocks_over(matcher.target.area(), side))
   (x, y) = (near.left / 2, near.top / 2)
-  target = in_blocks(matcher.target, side, Rect { ..near, left: 2 * x, top: 2 * y })
+  start = Point { x: 2 * x, y: 2 * y }
+  target = in_blocks(matcher.target, side, Rect { ..near, left: start.x, top: start.y })
   source = in_blocks(matcher.source, side, blocks_over(matcher.source.area(), side))
   distance = block_distance<T>(_, _, side, matcher.distance)
 
@@ -174,7 +175,7 @@ fn field_in_blocks<T: Owned + Copy>(job: Job<T>, side: Side, random: fn() -> u64
   effort = Effort { ..job.effort, rounds: job.effort.rounds.ceil_div(3) }
 
   // Smaller grids may have no room for a window. The fill then goes on without them.
-  coarse = Job.new(target, source, distance, window, effort) catch _ { return none }
+  coarse = Job.new(target, source, distance, window, effort, start) catch _ { return none }
 
   // allow(may-not-terminate): each call halves the grids, and a grid of one cell has one layer.
   var coarser = if coarse.is_deep() { field_in_blocks(job, 2 * side, random) } else { none }
@@ -183,6 +184,6 @@ fn field_in_blocks<T: Owned + Copy>(job: Job<T>, side: Side, random: fn() -> u64
   // grid's.
   if edit coarser is some(field) { field.matches.shift(-x, -y) }
   var found = best_canvas(coarse, coarser, random).field
-  found.matches.shift(2 * x, 2 * y)
+  found.matches.shift(start.x, start.y)
   found
 }

@@ -1,4 +1,5 @@
 // All that stays the same while one grid's holes are filled.
+import ./geometry { Point }
 import ./grid { Grid, Side }
 import ./holes { Holes, are_among, are_holes_of, are_windows_of }
 import ./matcher { Distance, Matcher }
@@ -13,6 +14,8 @@ pub type Job<T: Owned> {
   pub readonly matcher: Matcher<T>,
   pub readonly holes: Holes,
   pub readonly effort: Effort,
+  // Where the target's first cell lies in the grid that it was cut from.
+  pub readonly start: Point,
 }
   claim are_holes_of(@holes.cells, @matcher.target.marks)
   claim are_windows_of(@holes.windows, @matcher.target.marks, @matcher.sources.window)
@@ -25,6 +28,7 @@ pub fn Job.new(
   take distance: fn(T, T) -> Distance,
   window: Side,
   effort: Effort,
+  start: Point = Point { x: 0, y: 0 },
 ) -> Job<T> fails Problem {
   claim succeeds
     == (window <= target.width()
@@ -39,7 +43,7 @@ pub fn Job.new(
 
   matcher = Matcher.new(target, source, distance, window, 0)
   holes = Holes.of(target.marks, window) else panic("there's nothing to fill")
-  Job { matcher, holes, effort }
+  Job { matcher, holes, effort, start }
 }
 
 // Whether some hole is deep enough to be worth filling at half the size too.

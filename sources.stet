@@ -156,6 +156,11 @@ pub fn Sources.pick_away_from(self, point: Point, steps: Int, random: fn() -> u6
   try @outermost.first_where(source => source.steps_to(point) >= steps)
 }
 
+// Picks any point of a rectangle that isn't empty.
+pub fn pick_in(area: Rect, random: fn() -> u64) -> Point {
+  Point { x: area.left + below(area.width(), random), y: area.top + below(area.height(), random) }
+}
+
 // A number from 0 to `count - 1`. It's a remainder, so that a generator with under 64 bits will do.
 pub fn below(count: Int, random: fn() -> u64) -> Int {
   require count >= 1
