@@ -80,6 +80,24 @@ fn check_islands() {
   if right < 18 { panic("too few islands were mended") }
 }
 
+// Each even tile from `frame` up is a kind of frame, and the next tile is its door.
+fn frames_need_own_doors(first: Int, second: Int, direction: JoinDirection) -> Bool {
+  direction == :down or first < frame or first % 2 == 1 or second == first + 1
+}
+
+// Of 60 kinds of frame, the first 30 have no door. Looking for those mustn't use up the search.
+fn check_many_kinds() {
+  var grid = Grid.filled_by(1500, 1500, at => {
+    (kind, place) = (at.x / 20, at.x % 20)
+    if kind < 60 and at.y == 24 and place == 0 { return frame + 2 * kind }
+    if 30 <= kind < 60 and at.y == 24 * kind and place <= 1 { return frame + 2 * kind + place }
+    (at.x + 5 * at.y) % 16
+  })
+
+  for kind in 0..60 { grid.erase(Rect.sized(20 * kind + 1, 24, 1, 1)) }
+  check(grid, by_looks, frames_need_own_doors, filled => filled.bad_joins.size == 30)
+}
+
 fn main() {
   check_door(500, 290, differ)
   check_door(500, 490, differ)
@@ -87,4 +105,5 @@ fn main() {
   check_door(200, 100, by_looks)
   check_bottom_row()
   check_islands()
+  check_many_kinds()
 }

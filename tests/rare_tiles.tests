@@ -1,0 +1,58 @@
+// That a tile which fits is found, if some window's match could lead to it.
+import patchmatch { Distance, Grid, JoinDirection, Point, Rect, fill_from }
+import random
+import ./model { Window, cells_of, is_clear, static_at, windows_of }
+
+const wall = 1000
+const door = 1001
+
+// Any tile fits a wall on one of its sides, but only a door does on all four.
+fn suits_walls(first: Int, second: Int, direction: JoinDirection) -> Bool {
+  if first == door or second == door { return true }
+  if first == wall { return second % 4 == Int(direction) }
+  second != wall or first % 4 == 2 + Int(direction)
+}
+
+fn differ_by(a: Int, b: Int, gap: Distance) -> Distance {
+  if a == b { 0.0 } else { gap }
+}
+
+// A source's rows and columns that are near its edges, where few windows cover a cell, or far away.
+const lines = [0, 1, 2, 60, 117, 118, 119]
+
+type Line = Int where 0 <= it < 7
+type Doors = List<(Line, Line)> where it.size <= 4
+
+test "a hole in a wall gets a door just if one can be copied there" (
+  place: (Line, Line),
+  spots: Doors,
+  look_alike: Bool,
+  window: Window,
+  seed: u8,
+) {
+  hole = Point { x: place.0, y: place.1 }
+  var target = Grid.filled_by(7, 7, _ => wall), rng = random.new(seed)
+  target.erase_where((at, _) => at == hole)
+  doors = spots.map(((x, y)) => Point { x: lines[x], y: lines[y] })
+  source = Grid.filled_by(120, 120, at => if doors.has(at) { door } else { static_at(at) })
+  can_copy = windows_of(target, window).any(corner => {
+    cells_of(corner, window).has(hole)
+      and doors.any(at => is_clear(source, corner.plus(at.minus(hole)), window))
+  })
+
+  distance = differ_by(_, _, if look_alike { 0.0 } else { 1.0 })
+  filled = fill_from(target, source, distance, () => rng.next(), window, 1, 1, suits_walls)
+  expect (filled.grid.get(hole) == door) == can_copy and filled.bad_joins.is_empty() == can_copy
+}
+
+fn counts_up(first: Int, second: Int, _: JoinDirection) -> Bool { second == first + 1 }
+
+// The middle cell has no known neighbor, and the three tiles don't lie side by side in the source.
+test "a chain of rare tiles is found too" (rows: [Line; 3], look_alike: Bool, seed: u8) {
+  var target = Grid.filled_by(5, 1, at => wall + at.x), rng = random.new(seed)
+  target.erase(Rect.sized(1, 0, 3, 1))
+  spots = List.filled_by(3, i => Point { x: 50 * i, y: lines[rows[i]] })
+  source = Grid.filled_by(120, 120, at => spots.find(at).map(i => wall + 1 + i) else 0)
+  distance = differ_by(_, _, if look_alike { 0.0 } else { 1.0 })
+  expect fill_from(target, source, distance, () => rng.next(), 1, fits: counts_up).bad_joins == []
+}
