@@ -72,5 +72,7 @@ None.
 - A separate hole whose bad joins can't be made fewer also keeps its values and origins.
 - Mending joins searches longer with more `passes`, and `rounds` smooth the ground around the cells
   that it changed. It only takes random numbers if some join is bad.
+- Whether mending finds a tile that can be copied to a hole doesn't depend on where it lies, on its
+  other copies, or on whether the distance tells it from other tiles.
 - A rule from a sample allows just the pairs that are joined in it, in that order and direction. A
   pair with a hole in it shows nothing, and forbidden cells count.

@@ -1,5 +1,6 @@
 // Chooses a new origin for one of a bad join's cells, so that the two fit.
 import ./draft { Draft }
+import ./finder { Finder }
 import ./geometry { Point }
 import ./joins { Join, joins_of }
 import ./sources { below }
@@ -18,10 +19,12 @@ pub fn best_cure<T: Owned + Copy>(
   draft: Draft<T>,
   join: Join,
   times_mended: Map<Join, Int>,
+  edit finder: Finder,
   random: fn() -> u64,
 ) -> Cure? {
-  var cures =
-    [join.cell, join.other()].filter_map(cell => cure_at(draft, join, cell, times_mended, random))
+  var cures = [join.cell, join.other()].filter_map(
+    cell => cure_at(draft, join, cell, times_mended, edit finder, random)
+  )
   if below(2, random) == 0 { cures.reverse() }
   try cures.min_by(cure => cure.harm)
 }
@@ -32,13 +35,15 @@ fn cure_at<T: Owned + Copy>(
   join: Join,
   cell: Point,
   times_mended: Map<Join, Int>,
+  edit finder: Finder,
   random: fn() -> u64,
 ) -> Cure? {
   if not draft.was_hole(cell) { return none }
   proposals = proposals_for(cell, draft.canvas.field)
   weighted = joins_of(cell).map(near => (near, 1 + (times_mended.get(near) else 0)))
+  candidates = proposals + other_candidates(draft, join, cell, edit finder, random)
   var gentlest = List<Proposal>(), least = Int.max_value()
-  for candidate in proposals + other_candidates(draft, cell, random) {
+  for candidate in candidates {
     origin = candidate.origin
     if not draft.would_fit(join, cell, origin) { continue }
     broken =
@@ -57,14 +62,16 @@ fn cure_at<T: Owned + Copy>(
 // Source cells that are worth trying, though no window may vote for them.
 fn other_candidates<T: Owned + Copy>(
   draft: Draft<T>,
+  join: Join,
   cell: Point,
+  edit finder: Finder,
   random: fn() -> u64,
 ) -> List<Proposal> {
   var origins = List<Point>()
 
   // What lies beside a neighbor's origin is likely to fit that neighbor.
-  for join in joins_of(cell) {
-    neighbor = if join.cell == cell { join.other() } else { join.cell }
+  for near in joins_of(cell) {
+    neighbor = near.neighbor_of(cell)
     if not draft.was_hole(neighbor) { continue }
     beside = draft.origin_of(neighbor).plus(cell.minus(neighbor))
     if draft.job.matcher.source.mark_at(beside) == :known { origins.push(beside) }
@@ -72,10 +79,11 @@ fn other_candidates<T: Owned + Copy>(
 
   for _ in 0..random_origins { origins.push(draft.job.matcher.sources.pick_cell(random)) }
 
-  start = below(draft.palette.size, random)
-  for i in start..start + min(palette_origins, draft.palette.size) {
-    origins.push(draft.palette[i % draft.palette.size])
+  start = below(finder.palette.size, random)
+  for i in start..start + min(palette_origins, finder.palette.size) {
+    origins.push(finder.palette[i % finder.palette.size])
   }
 
+  if finder.find(draft, join, cell, random) is some(origin) { origins.push(origin) }
   origins.map(origin => Proposal { origin, votes: 0 })
 }

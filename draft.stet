@@ -7,7 +7,6 @@ import ./field { Match }
 import ./geometry { Point, Rect, corners_over, window_at }
 import ./job { Job }
 import ./joins { Join, Rule, joins_of }
-import ./palette { palette_of }
 
 // What a cell or a window had before a change.
 type Undo = origin(Point, Point) | window(Point, Match)
@@ -15,7 +14,6 @@ type Undo = origin(Point, Point) | window(Point, Match)
 pub type Draft<T: Owned + Copy> {
   pub readonly job: read Job<T>,
   pub readonly rule: read Rule<T>,
-  pub readonly palette: List<Point>,
   pub readonly canvas: Canvas<T>,
   // How many more joins are bad than when changes were last kept.
   pub readonly extra_bad: Int = 0,
@@ -23,7 +21,7 @@ pub type Draft<T: Owned + Copy> {
 }
 
 pub fn Draft.new(take canvas: Canvas<T>, job: Job<T>, rule: Rule<T>) -> Draft<T> {
-  Draft { job, rule, palette: palette_of(job.matcher), canvas }
+  Draft { job, rule, canvas }
 }
 
 pub fn Draft.was_hole(self, cell: Point) -> Bool { @job.matcher.target.mark_at(cell) == :hole }

@@ -24,6 +24,11 @@ pub fn Join.other(self) -> Point {
   }
 }
 
+// The one of its cells that isn't `cell`.
+internal fn Join.neighbor_of(self, cell: Point) -> Point {
+  if @cell == cell { @other() } else { @cell }
+}
+
 // A cell's four joins. At a grid's edge, some of them lead outside it.
 pub fn joins_of(cell: Point) -> [Join; 4] {
   [

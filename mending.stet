@@ -7,6 +7,7 @@
 import ./canvas { Canvas }
 import ./cures { best_cure }
 import ./draft { Draft }
+import ./finder { Finder }
 import ./geometry { Point }
 import ./job { Job }
 import ./joins { Join, Judge, Rule, bad_joins_in, joins_around, joins_of }
@@ -55,9 +56,9 @@ fn mended_draft<T: Owned + Copy>(
   rule: Rule<T>,
   random: fn() -> u64,
 ) -> Draft<T> {
-  var draft = Draft.new(canvas, job, rule)
+  var draft = Draft.new(canvas, job, rule), finder = Finder.new(job.matcher)
   for hole in job.holes.separate(canvas.field.window) {
-    mend_hole(edit draft, hole, random)
+    mend_hole(edit draft, hole, edit finder, random)
     changed = hole.filter(cell => draft.origin_of(cell) != canvas.origins.at(cell))
     settle(edit draft, changed, random)
   }
@@ -66,7 +67,12 @@ fn mended_draft<T: Owned + Copy>(
 }
 
 // Short attempts come first, since they change the fewest cells.
-fn mend_hole<T: Owned + Copy>(edit draft: Draft<T>, hole: [Point], random: fn() -> u64) {
+fn mend_hole<T: Owned + Copy>(
+  edit draft: Draft<T>,
+  hole: [Point],
+  edit finder: Finder,
+  random: fn() -> u64,
+) {
   joins = joins_around(hole, draft.job.matcher.target)
   effort = draft.job.effort.passes + 1
   var steps_left = effort * (joins.size + spare_steps), length = 1
@@ -74,7 +80,7 @@ fn mend_hole<T: Owned + Copy>(edit draft: Draft<T>, hole: [Point], random: fn() 
     bad = joins.filter(join => draft.is_bad(join))
     if bad.is_empty() { return }
     for join in bad {
-      steps_left -= attempt(edit draft, join, min(length, steps_left), random)
+      steps_left -= attempt(edit draft, join, min(length, steps_left), edit finder, random)
     }
 
     length += length.ceil_div(2)
@@ -86,6 +92,7 @@ fn attempt<T: Owned + Copy>(
   edit draft: Draft<T>,
   first: Join,
   length: Int,
+  edit finder: Finder,
   random: fn() -> u64,
 ) -> Int {
   var open: List<Join> = [first], times_mended = Map<Join, Int>(), steps = 0
@@ -93,7 +100,7 @@ fn attempt<T: Owned + Copy>(
     join = open.swap_remove(below(open.size, random))
     if not draft.is_bad(join) { continue }
     steps += 1
-    changed = match best_cure(draft, join, times_mended, random) {
+    changed = match best_cure(draft, join, times_mended, edit finder, random) {
       some(cure) => draft.place(cure.cell, cure.origin)
       none if steps == 1 => shake(edit draft, join, random)
       none => continue

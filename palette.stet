@@ -1,7 +1,9 @@
 // One source cell for each different value. The tile that closes a gap is often a rare one, which
 // picking cells at random would miss.
 import ./geometry { Point, corners_over }
+import ./grid { Grid }
 import ./matcher { Matcher }
+import ./sources { below }
 
 // A tile map takes one or two comparisons for each cell. Heights may all differ, so their list has
 // to be cut short, and they lose little by that.
@@ -31,4 +33,17 @@ pub fn palette_of<T: Owned>(matcher: Matcher<T>) -> List<Point> {
   })
 
   palette
+}
+
+// Visits a grid's known cells for as long as `visit` returns true. It starts on a random row, so a
+// walk that's cut short favors no place.
+pub fn walk_known_cells<T: Owned>(grid: Grid<T>, random: fn() -> u64, visit: fn(Point) -> Bool) {
+  first = below(grid.height(), random)
+  for row in first..first + grid.height() {
+    y = row % grid.height()
+    for x in 0..grid.width() {
+      cell = Point { x, y }
+      if grid.marks.at(cell) == :known and not visit(cell) { return }
+    }
+  }
 }
