@@ -36,12 +36,7 @@ pub fn Draft.is_bad(self, join: Join) -> Bool {
 
 // Whether a join would fit if one of its cells were copied from an origin.
 pub fn Draft.would_fit(self, join: Join, cell: Point, origin: Point) -> Bool {
-  value = @job.matcher.source.values.at(origin)
-  if join.cell == cell {
-    @rule.fits(value, @canvas.grid.values.get(join.other()) else return true, join.direction)
-  } else {
-    @rule.fits(@canvas.grid.values.get(join.cell) else return true, value, join.direction)
-  }
+  @rule.allows_at(cell, @job.matcher.source.values.at(origin), join, @canvas.grid)
 }
 
 // The corners of the windows over a filled cell, which all have matches.

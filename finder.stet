@@ -2,13 +2,13 @@
 // list of the source's different values can be known to be complete.
 import ./draft { Draft }
 import ./geometry { Point }
-import ./joins { Join, joins_of }
+import ./joins { Join, Rule, joins_of }
 import ./matcher { Matcher }
 import ./palette { palette_of, walk_known_cells }
 
 // A fill may try as many cells as its source has, and these spare ones. With no limit, a rule that
 // can't be met would cost a look at the whole source for each bad join.
-const spare_tries = 16_000_000
+const spare_tries = 10_000_000
 
 // A cell needs a value that fits one of its joins. If that's with a filled cell, `neighbor` is the
 // origin that that one has for now.
@@ -21,8 +21,11 @@ pub type Finder {
   tries_left: Int,
 }
 
-pub fn Finder.new<T: Owned>(matcher: Matcher<T>) -> Finder {
-  Finder { palette: palette_of(matcher), tries_left: matcher.source.cells().size + spare_tries }
+pub fn Finder.new<T: Owned>(matcher: Matcher<T>, rule: Rule<T>, random: fn() -> u64) -> Finder {
+  Finder {
+    palette: palette_of(matcher, rule, random),
+    tries_left: matcher.source.cells().size + spare_tries,
+  }
 }
 
 // An origin that one of a join's cells can be copied from, and that makes the join fit.

@@ -13,6 +13,16 @@ pub type JoinRule<T: Owned> = fn(T, T, JoinDirection) -> Bool
 // A fill's rule. A JoinRule owns its settings, which may be a large table, so this can't be copied.
 pub unique type Rule<T: Owned> { pub fits: JoinRule<T> }
 
+// Whether a join would fit if one of its cells had this value. It does if the other is a hole, or
+// is outside the grid.
+pub fn Rule.allows_at(self, cell: Point, value: T, join: Join, grid: Grid<T>) -> Bool {
+  if join.cell == cell {
+    @fits(value, grid.get(join.other()) else return true, join.direction)
+  } else {
+    @fits(grid.get(join.cell) else return true, value, join.direction)
+  }
+}
+
 // The rule of a fill that's given none.
 pub fn allows_all<T: Owned>(_: T, _: T, _: JoinDirection) -> Bool { true }
 

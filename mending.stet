@@ -56,7 +56,7 @@ fn mended_draft<T: Owned + Copy>(
   rule: Rule<T>,
   random: fn() -> u64,
 ) -> Draft<T> {
-  var draft = Draft.new(canvas, job, rule), finder = Finder.new(job.matcher)
+  var draft = Draft.new(canvas, job, rule), finder = Finder.new(job.matcher, rule, random)
   for hole in job.holes.separate(canvas.field.window) {
     mend_hole(edit draft, hole, edit finder, random)
     changed = hole.filter(cell => draft.origin_of(cell) != canvas.origins.at(cell))

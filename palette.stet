@@ -1,7 +1,8 @@
-// One source cell for each different value. The tile that closes a gap is often a rare one, which
+// One source cell for each kind of tile. The tile that closes a gap is often a rare one, which
 // picking cells at random would miss.
 import ./geometry { Point, corners_over }
 import ./grid { Grid }
+import ./joins { Rule, joins_of }
 import ./matcher { Matcher }
 import ./sources { below }
 
@@ -10,29 +11,73 @@ import ./sources { below }
 const comparisons_per_cell = 4
 const spare_comparisons = 1_000_000
 
-// Cells needn't have `==`, so two values count as the same if their distance is 0.
-pub fn palette_of<T: Owned>(matcher: Matcher<T>) -> List<Point> {
-  source = matcher.source
-  sources = matcher.sources
-  var palette = List<Point>()
-  var comparisons_left = comparisons_per_cell * source.cells().size + spare_comparisons
-  source.area().each_point(cell => {
-    if comparisons_left <= 0 or source.marks.at(cell) != :known { return }
-    value = source.values.at(cell)
-    same = palette.find_last_where(other => {
-      comparisons_left -= 1
-      matcher.distance(value, source.values.at(other)) == 0.0
-    })
+// One of these calls the rule about four times, which would take too long on a huge grid.
+const max_comparisons_by_rule = 4_500_000
 
-    // The latest value goes last, since the next cell is likely to have it too.
-    if same is some(at) {
-      for i in at + 1..palette.size { palette.swap(i - 1, i) }
-    } else if corners_over(cell, sources.window).any_point(corner => sources.has(corner)) {
-      palette.push(cell)
-    }
+// Cells needn't have `==`, so they're told apart by their distance, and then by the rule.
+pub fn palette_of<T: Owned>(
+  matcher: Matcher<T>,
+  rule: Rule<T>,
+  random: fn() -> u64,
+) -> List<Point> {
+  source = matcher.source
+  limit = comparisons_per_cell * source.cells().size + spare_comparisons
+  var palette = List<Point>()
+  add_unlike(edit palette, matcher, limit, random, (cell, listed) => {
+    matcher.distance(source.values.at(cell), source.values.at(listed)) == 0.0
+  })
+
+  add_unlike(edit palette, matcher, min(limit, max_comparisons_by_rule), random, (cell, listed) => {
+    can_replace(source.values.at(listed), cell, source, rule)
   })
 
   palette
+}
+
+// Whether a value would fit all the neighbors that a cell's own value fits.
+fn can_replace<T: Owned>(value: T, cell: Point, grid: Grid<T>, rule: Rule<T>) -> Bool {
+  joins_of(cell).all(join => {
+    rule.allows_at(cell, value, join, grid)
+      or not rule.allows_at(cell, grid.values.at(cell), join, grid)
+  })
+}
+
+// Adds each cell of a source window that's like none in the palette, within `limit` comparisons.
+fn add_unlike<T: Owned>(
+  edit palette: List<Point>,
+  matcher: Matcher<T>,
+  limit: Int,
+  random: fn() -> u64,
+  is_like: fn(Point, Point) -> Bool,
+) {
+  sources = matcher.sources
+
+  // A cell is likeliest to be of the kind that followed the latest kind last time, and then of a
+  // recent one. A kind is a place in the palette.
+  var recent = List.filled_by(palette.size, kind => kind), followers = copy recent
+  var latest: Int? = none, comparisons = 0
+  walk_known_cells(matcher.source, random, cell => {
+    comparisons += 1
+    if latest is some(before) and is_like(cell, palette[followers[before]]) {
+      latest = followers[before]
+      return comparisons < limit
+    }
+
+    found = recent.find_last_where(kind => is_like(cell, palette[kind]))
+    comparisons += recent.size - (found else 0)
+    kind = if found is some(at) { recent.remove(at) } else { palette.size }
+    if found is none {
+      is_copyable = corners_over(cell, sources.window).any_point(corner => sources.has(corner))
+      if not is_copyable { return comparisons < limit }
+      palette.push(cell)
+      followers.push(kind)
+    }
+
+    recent.push(kind)
+    if latest is some(before) { followers[before] = kind }
+    latest = kind
+    comparisons < limit
+  })
 }
 
 // Visits a grid's known cells for as long as `visit` returns true. It starts on a random row, so a
