@@ -73,6 +73,6 @@ None.
 - Mending joins searches longer with more `passes`, and `rounds` smooth the ground around the cells
   that it changed. It only takes random numbers if some join is bad.
 - Whether mending finds a tile that can be copied to a hole doesn't depend on where it lies, on its
-  other copies, or on whether the distance tells it from other tiles.
+  other copies, or on whether the distance tells it from other tiles. README.md gives that search's limit.
 - A rule from a sample allows just the pairs that are joined in it, in that order and direction. A
   pair with a hole in it shows nothing, and forbidden cells count.

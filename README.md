@@ -39,7 +39,9 @@ demo/main.stet mends a town, a height map and a coast, and finds a cloned piece.
   give it a setting, pass `my_distance(_, _, setting)`. For cells that mustn't stand in for each
   other, a penalty such as 1e6 works better than infinity or 1e30. If a window has a cell that's
   that far from every source, all its matches cost the same, and it may get any of them.
-- **Random numbers,** as a closure that returns a u64. The same numbers give the same answer.
+- **Random numbers,** as a closure that returns a u64. The same numbers give the same answer. At
+  least the low 32 bits must vary. A place is picked by a remainder, so with only 15, as from some
+  versions of C's `rand`, the lower part of a large map is seldom tried.
 
 ## What you can ask for
 A window is a square that lies inside its grid, and is named by its top left corner. Choose `window`
@@ -68,6 +70,23 @@ On one core, with the defaults and F32 cells, matching a million windows takes a
 of 4000 by 3000, a hole of 50 by 50 takes 0.4 s to fill, and one of 500 by 500 takes 9 s. A fill's
 time goes by the number of windows that touch a hole, so scattered holes cost more than one of the
 same area.
+
+## Large grids
+A search gives every source the same chance, so a clone is often missed in a large, noisy grid. One
+of 30 by 30 was found for all of 10 seeds in noise of 134 by 134, and for 2 at 518 by 518.
+
+A fill also looks around each hole, so its chance of finding a match goes by how near that is, and
+not by the size of the grid. In an empty map of 4000 by 3000, a road of 200 cells came back for all of
+20 seeds, across holes of up to 10 by 10. A match that's the only one of its kind may still be missed:
+
+| The only good match of a hole of one cell is | Found, of 20 seeds | Among hundreds of other holes |
+|-|-|-|
+| 20 cells away | 20 | About 5 |
+| 45 cells away | 18 | About 2 |
+| 100 cells away | 11 | About 1 |
+
+Most of that looking is shared among all the windows that touch a hole, so one very large hole has
+the same effect as many small ones.
 
 ## Searching again after a change
 Keep a search's field, change your grid, and pass the field as `start_from`. One pass is then often
@@ -133,10 +152,16 @@ it had. Holes that are less than a window apart count as one.
 
 If bad joins remain:
 - Check that the tile you need can be copied. It has to lie in a whole window that has no hole and no
-  forbidden cell. Try a smaller `window`, forbid less, or use `fill_from` with a richer source.
+  forbidden cell, at the place that the hole has in one of its own windows. So a hole on the bottom
+  row can't get a tile from the top six. Try a smaller `window`, forbid less, or use `fill_from` with
+  a richer source.
 - If the rule is from a sample, use a larger one. A pair that was only in the hole isn't allowed.
 - Erase a little more around them. The known cells on the rim may leave no way to close the hole.
 - Try another seed, or more `passes`, which also make the mending search longer.
+- Fill fewer holes at a time, if they need rare tiles from a large source. A tile is looked for in a
+  list of the source's kinds, and then in the source itself. That list can miss one, above all in
+  noisy ground. A fill may try as many cells as its source has, and 10 million more. That's 40 whole
+  searches at 500 by 500 but under two at 4000 by 3000, and joins that can't be mended use them up.
 
 These are the fills that had no bad join, on maps like those in trials/joins.stet. Cost and time are
 multiples of those without the rule, and the window is 7 unless it's said.
@@ -144,20 +169,21 @@ multiples of those without the rule, and the window is 7 unless it's said.
 | Maps | Side, and the hole's | No bad join | Cost | Time |
 |-|-|-|-|-|
 | Coasts, at each of windows 3, 5 and 7 | 48, 12 | 200 of 200 | 0.9 to 1.1 | 1.1 |
-| Coasts, by a rule from the erased map | 48, 12 | 198 of 200 | 1.1 | 1.1 |
+| Coasts, by a rule from the erased map | 48, 12 | 197 of 200 | 1.1 | 1.1 |
 | Coasts | 96, 40 | 60 of 60 | 1.1 | 1.1 |
 | Heights | 48, 20 | 200 of 200 | 1.1 | 1.2 |
-| Four kinds of ground, with up to 256 tiles | 96, 24 | 18 of 20 | 1.2 | 1.4 |
-| The same, by a rule from the erased map | 96, 12 | 50 of 60 | 1.2 | 2.0 |
-| Pipes that may not end | 96, 40 | 20 of 20 | 2.3 | 1.4 |
-| The same at window 3 | 96, 40 | 20 of 20 | 9.5 | 4.2 |
+| Four kinds of ground, with up to 256 tiles | 96, 24 | 60 of 60 | 1.2 | 1.3 |
+| The same, by a rule from the erased map | 96, 12 | 42 of 60 | 1.3 | 2.7 |
+| Pipes that may not end | 96, 40 | 20 of 20 | 2.2 | 1.4 |
+| The same at window 3 | 96, 40 | 20 of 20 | 9.1 | 3.5 |
 
 So large tile sets are harder to close. And a loose pipe has to be led to another, however far off
 that is, by a path that may not look like its surroundings.
 
-A hole of 500 by 500 in a coast of 4000 by 3000 was closed in no more time than without the rule. A
-rule that can't be met took 3 to 6 times as long at window 7. A smaller window makes the fill
-quicker, but hardly the mending.
+If any join is bad, looking through a source of 4000 by 3000 for tiles takes up to a second, or more
+with a slow rule. A rule that refuses everything took about 5 times as long as none at window 7. One
+that can't quite be met can take about 50 times as long, as `rule_from` does on a large hole in a
+height map. A smaller window makes the fill quicker, but hardly the mending.
 
 ## Thin lines in deep holes
 A line along a row or a column is carried across a hole equally well on an odd one or an even one.
@@ -167,13 +193,14 @@ times that a road came back exactly, for 20 seeds, in a map of 200 by 140 with a
 
 | The road | Exact fills |
 |-|-|
-| On any row from 30 to 87 | 19 or 20 |
-| On a row from 88 to 109, toward the hole's lower edge | 9 to 18 |
-| On column 88 or 89, with only 30 cells of it on each side of the hole | 0 |
-| At 45 degrees | 2 to 11 |
+| On row 30 or 31, at the hole's upper edge | 16 or 17 |
+| On any row from 32 to 87 | 20 |
+| On a row from 88 to 109, toward the hole's lower edge | 8 to 14 |
+| On column 88 or 89, with only 30 cells of it on each side of the hole | 2 or 3 |
+| At 45 degrees | 1 to 12 |
 
 A road at 45 degrees does better with more ground around the hole, but there it still matters which
-diagonal it lies on. In a map of 200 by 200 with a hole of 60 by 60, it was 13 to 20.
+diagonal it lies on. In a map of 200 by 200 with a hole of 60 by 60, it was 17 to 20.
 
 ## What's proved
 These are about calls that don't panic or run forever. They hold for any distance, rule and random
@@ -218,6 +245,8 @@ panics unless:
 - Which pairs `rule_from` allows, and that a rule is never given what lay in a hole.
 - That bad joins get mended, and at what cost. test/joins.sh tries 20 maps for each of the first four
   rows of that table. The other rows were measured once.
+- That a rare tile is found, by test/rare_tiles.sh, and that a table costs only its lookups, by
+  test/tables.sh.
 - That a search from an earlier field guesses and makes its passes as a new one does, and that one
   pass then gives good matches and moves few of them. test/restarts.sh tries those ten maps, and
   allows 1.25 times the cost and a tenth of the windows.
@@ -231,6 +260,7 @@ panics unless:
   two fills.
 - That the matches and fills are good. PatchMatch is a random search, and may miss the best match.
   That includes all that's said above about thin lines. test/roads.sh tries roads on rows and columns
-  near the middle of that hole, and allows 3 misses in 20.
+  near the middle of that hole, and allows 3 misses in 20. test/nearby.sh tries matches near a hole
+  in a large map, and allows 2.
 - That a call ends without a panic. Indexes and sums are checked at run time, and so are that a
   distance is 0 or more, and that a fill has matched a window before it relies on it.

@@ -3,7 +3,8 @@
 //
 // A window is a square of `window` by `window` cells that lies inside its grid, and is named by its
 // top left corner. `distance` says how unlike a cell is to a source cell, and is never given a
-// hole's placeholder. `random` returns random bits, and the same bits give the same answer.
+// hole's placeholder. `random` returns random bits, of which at least the low 32 have to vary. The
+// same bits give the same answer.
 
 pub module
 
