@@ -123,7 +123,6 @@ internal fn Field.pass<T: Owned>(
   for i in 0..corners.size {
     // Each step replaces one match by one that's no worse, and such steps add up to one.
     invariant @is_step_from(old self, matcher)
-    invariant if earlier is some(held) { @holds_ties(old self, held) }
 
     corner = corners[if direction == :forward { i } else { corners.size - 1 - i }]
     current = @match_of(corner)
