@@ -1,4 +1,4 @@
-import patchmatch { Distance, Filled, Grid, Point, Problem, Rect, fill, fill_from }
+import patchmatch { Distance, Filled, Grid, Point, Problem, Rect, fill, fill_from, match_within }
 import random
 import ./model { Sketch, Window, drawn, expect_sound, gap, is_clear, static_at, windows_of }
 
@@ -75,6 +75,23 @@ test "a wall is rebuilt exactly, in the middle, at an edge or in a corner" {
   expect fill(grid, mismatch, () => rng.next()).grid.cells() == wall.cells()
 }
 
+fn tile_distance(a: Char, b: Char) -> Distance {
+  if a == b { 0.0 } else { 1.0 }
+}
+
+test "streets are mended, and most of the result then moves as one region" {
+  rows = ["#..#..#..#..#..#", "#..#..#????.#..#", "#######????#####", "#..#..#..#..#..#"]
+  var map = Grid.new(16, 4, rows.flat_map(row => row.char_list())), rng = random.new(1)
+  map.erase_where((_, tile) => tile == '?')
+  map.forbid(Rect.sized(0, 0, 1, 4))
+  filled = fill(map, tile_distance, () => rng.next(), window: 3)
+  expect filled.grid.cells().chunks(16).map(row => row.map(tile => "{tile}").join(""))
+    == ["#..#..#..#..#..#", "#..#..#..#..#..#", "################", "#..#..#..#..#..#"]
+
+  largest = match_within(filled.grid, tile_distance, () => rng.next(), window: 3).field.regions()[0]
+  expect largest.windows.size == 20 and largest.offset == Point { x: -3, y: 0 }
+}
+
 test "a forbidden thing isn't cloned, even where it would fit best" {
   (statue, twin) = (Rect.sized(2, 2, 4, 4), Rect.sized(12, 2, 4, 4))
   var grid =
@@ -85,6 +102,21 @@ test "a forbidden thing isn't cloned, even where it would fit best" {
   expect fill(grid, mismatch, () => rng.next(), window: 3).grid.get(middle) == "statue"
   grid.forbid_where((_, tile) => tile == "statue")
   expect fill(grid, mismatch, () => rng.next(), window: 3).grid.get(middle) == "lawn"
+}
+
+test "a later fill may copy a filled cell, but still not a forbidden one" {
+  (first, second) = (Point { x: 0, y: 0 }, Point { x: 1, y: 0 })
+  var target = Grid.new(2, 1, [9, 0]), rng = random.new(each(1..=20))
+  target.forbid_where((at, _) => at == first)
+  target.erase_where((at, _) => at == second)
+  source = fill_from(target, Grid.new(1, 1, [4]), differ, () => rng.next(), 1).grid
+  expect source.cells() == [9, 4]
+  expect source.mark_at(first) == :forbidden and source.mark_at(second) == :known
+
+  var hole = Grid.new(1, 1, [0])
+  hole.erase(hole.area())
+  filled = fill_from(hole, source, differ, () => rng.next(), 1)
+  expect filled.grid.cells() == [4] and filled.origin(first) == second
 }
 
 fn hills_at(at: Point) -> Int {

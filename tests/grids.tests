@@ -19,6 +19,15 @@ test "the cells have to make the shape" {
   expect Grid<Int>.new(0, 0, []) fails BadShape { .. }
 }
 
+test "a shape that's refused says why" {
+  _ = Grid.new(4, 2, [1, 2, 3, 4, 5, 6]) catch problem {
+    expect "{problem}" == "6 cells don't make a grid of 4 by 2"
+    return
+  }
+
+  expect false
+}
+
 test "a rectangle whose edges are in the wrong order is empty" {
   rect = Rect { left: 3, top: 5, right: 1, bottom: 2 }
   expect rect.width() == 0 and rect.height() == 0 and rect.points().is_empty()

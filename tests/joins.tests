@@ -54,6 +54,17 @@ test "a hole that can't be closed is filled, and a join of two known cells isn't
   expect filled.bad_joins == [across(0, 0), across(1, 0)]
 }
 
+fn is_near(first: Int, second: Int, _: JoinDirection) -> Bool { (first - second).abs() <= 1 }
+
+test "a hole is made to fit a forbidden cell, beside it or above it" {
+  (width, hole) = each((2, Point { x: 1, y: 0 }), (1, Point { x: 0, y: 1 }))
+  var target = grid_of(width, [1, placeholder]), rng = random.new(each(1..=20))
+  target.forbid(Rect.sized(0, 0, 1, 1))
+  filled = fill_from(target, grid_of(4, [7, 8, 2, 9]), differ, () => rng.next(), 1, fits: is_near)
+  expect filled.grid.cells() == [1, 2] and filled.origin(hole) == Point { x: 2, y: 0 }
+  expect filled.bad_joins == [] and filled.grid.mark_at(Point { x: 0, y: 0 }) == :forbidden
+}
+
 test "bad joins are listed a row at a time, with forbidden cells and none past the edge" {
   var grid = Grid.filled_by(5, 5, _ => 0), rng = random.new(1)
   grid.erase(Rect.sized(1, 0, 1, 2))

@@ -185,7 +185,24 @@ test "on flat ground, only the windows that had to guess take a neighbor's offse
   flat = row([0; 9])
   earlier = match_between(row([0; 3]), flat, differ, () => 4, 1, 0).field
   field = match_between(row([0; 6]), flat, differ, () => 0, 1, 1, earlier).field
-  expect sources_of(field).map(((x, _)) => x) == [4, 4, 4, 5, 6, 7]
+  expect columns_of(field) == [4, 4, 4, 5, 6, 7]
+}
+
+fn columns_of(field: Field) -> List<Int> { matches_of(field).map(found => found.source.x) }
+
+// Only the middle window's earlier source, the 9, costs more than 0 in the second search.
+test "a window that has left its earlier source settles ties like any other" {
+  var rng = random.new(each(1..=20))
+  counting = row([0, 1, 2, 3, 4, 5, 6, 7, 8])
+  earlier = match_between(row([2, 0, 7]), counting, squared_gap, () => rng.next(), 1, 50).field
+  expect columns_of(earlier) == [2, 0, 7]
+
+  (target, source) = (row([0, 0, 0]), row([9, 0, 0, 0, 0, 0, 0, 0, 0]))
+  var search = match_between(target, source, squared_gap, () => rng.next(), 1, 0, earlier)
+  search.improve(() => rng.next())
+  expect columns_of(search.field) == [2, 3, 7]
+  search.improve(() => rng.next())
+  expect columns_of(search.field) == [2, 6, 7]
 }
 
 test "an empty field is the same as none" {
@@ -208,4 +225,18 @@ test "the passes follow as in a new search, and are counted from 0" {
   expect matches_of(again.field) == matches_of(first.field) and same_rng.next() == rng.next()
   expect match_within(map, squared_gap, () => 0, passes: 1, start_from: first.field).passes_made
     == 1
+}
+
+test "so they do between two grids, all at once or one at a time" {
+  target = heights()
+  source = Grid.filled_by(48, 48, at => target.cells()[at.x * 48 + at.y] + 100)
+  var rng = random.new(1)
+  earlier = match_between(target, source, squared_gap, () => rng.next(), passes: 0).field
+
+  var first = random.new(2), second = random.new(2)
+  whole = match_between(target, source, squared_gap, () => first.next(), 7, 3, earlier)
+  var stepped = match_between(target, source, squared_gap, () => second.next(), 7, 0, earlier)
+  for _ in 0..3 { stepped.improve(() => second.next()) }
+  expect whole.passes_made == 3 and matches_of(whole.field) != matches_of(earlier)
+  expect matches_of(whole.field) == matches_of(stepped.field) and first.next() == second.next()
 }
