@@ -1,8 +1,5 @@
 import ./grid { Grid }
-
-fn mismatch(a: Int, b: Int) -> Distance {
-  if a == b { 0.0 } else { 1.0 }
-}
+import /fixtures/distances { differ }
 
 const middle = Point { x: 1, y: 1 }
 const own_offset = Point { x: 2, y: 2 }
@@ -11,7 +8,7 @@ const other_offset = Point { x: 5, y: 5 }
 // The offset that the middle window takes, when it has one neighbor that moved another way.
 fn offset_taken(source: Grid<Int>, step: Point, direction: Direction) -> Point {
   target = Grid.filled_by(3, 3, _ => 0)
-  matcher = Matcher.new(target, source, mismatch, 1, 0)
+  matcher = Matcher.new(target, source, differ, 1, 0)
   var field = Field.unmatched(target.area(), 1)
   field.assign(middle, middle.plus(own_offset), matcher)
   field.assign(middle.plus(step), middle.plus(step).plus(other_offset), matcher)

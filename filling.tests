@@ -1,8 +1,7 @@
 import random
 import ./field { Match }
 import ./geometry { window_at }
-
-fn gap(a: Int, b: Int) -> Distance { F64((a - b).abs()) }
+import /fixtures/distances { absolute_gap }
 
 // The fields of a job's two fills, and of the one that's kept.
 data Contest { grown: Field, enlarged: Field, kept: Field }
@@ -32,7 +31,7 @@ fn checked_margin(cell_at: fn(Point) -> Int, seed: Int) -> F64 {
   var grid = Grid.filled_by(48, 48, cell_at)
   grid.erase(Rect.sized(18, 18, 14, 14))
   Contest { grown, enlarged, kept } =
-    contest_of(Job.new(grid, grid, gap, 4, Effort { passes: 3, rounds: 1 }), seed)
+    contest_of(Job.new(grid, grid, absolute_gap, 4, Effort { passes: 3, rounds: 1 }), seed)
   expect kept.total_cost() == min(grown.total_cost(), enlarged.total_cost())
   enlarged.total_cost() - grown.total_cost()
 }
@@ -74,7 +73,7 @@ fn matches_over(hole: Rect, field: Field) -> List<Match> {
 test "each separate hole keeps the better of its own two fills" (plots: [Plot; 4], seed: u8) {
   var grid = Grid.filled_by(36, 36, at => ground_at(plots, at))
   for hole in holes_of(plots) { grid.erase(hole) }
-  contest = contest_of(Job.new(grid, grid, gap, 3, Effort { passes: 1, rounds: 1 }), seed)
+  contest = contest_of(Job.new(grid, grid, absolute_gap, 3, Effort { passes: 1, rounds: 1 }), seed)
   for hole in holes_of(plots) {
     (grown, enlarged) = (matches_over(hole, contest.grown), matches_over(hole, contest.enlarged))
     is_enlarged_better = enlarged.sum(found => found.cost) < grown.sum(found => found.cost)

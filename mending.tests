@@ -2,9 +2,7 @@ import random
 import ./grid { Grid }
 import ./job { Effort }
 import ./joins { JoinDirection }
-import ./matcher { Distance }
-
-fn gap(a: Int, b: Int) -> Distance { F64((a - b).abs()) }
+import /fixtures/distances { absolute_gap }
 
 fn is_near(first: Int, second: Int, _: JoinDirection) -> Bool { (first - second).abs() <= 1 }
 
@@ -22,7 +20,7 @@ test "the last check refuses a hole that got worse, or was redrawn for nothing" 
   var target = Grid.filled_by(4, 1, _ => 0)
   target.erase_where((at, _) => at.x % 2 == 1)
   source = Grid.filled_by(4, 1, at => at.x)
-  job = Job.new(target, source, gap, 1, Effort { passes: 0, rounds: 0 })
+  job = Job.new(target, source, absolute_gap, 1, Effort { passes: 0, rounds: 0 })
   rule = Rule<Int> { fits: is_near }
   was = canvas_from(job, 3, 0)
   expect harms_no_hole(was, was, job, rule)

@@ -1,4 +1,5 @@
 import ./field { Match }
+import /fixtures/distances { gap }
 
 test "a block keeps its diagonal and its strictest mark" {
   var grid = Grid.filled_by(5, 3, at => 10 * at.y + at.x)
@@ -18,11 +19,6 @@ test "part of a grid has the blocks that lie there" {
   part = in_blocks(grid, 4, blocks_over(Rect.sized(7, 5, 2, 1), 4))
   expect part.cells().map(block => block.diagonals[block.start]) == [404, 408]
   expect part.marks.items == [:known, :forbidden]
-}
-
-// It isn't symmetric, so that a test notices if the two cells are swapped.
-fn gap(cell: Int, source: Int) -> Distance {
-  F64(if cell > source { cell - source } else { 2 * (source - cell) })
 }
 
 // A grid of 16 by 16, each of whose rows or columns has one value.

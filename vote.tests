@@ -2,13 +2,9 @@ import ./field { Match }
 import ./geometry { Rect, window_at }
 import ./grid { Grid }
 import ./matcher { Distance }
+import /fixtures/distances { absolute_gap, differ, gap, same_or_never }
 
 const middle = Point { x: 2, y: 2 }
-
-// It isn't symmetric, so that a test notices if the two cells are swapped.
-fn gap(cell: Int, source: Int) -> Distance {
-  F64(if cell > source { cell - source } else { 2 * (source - cell) })
-}
 
 // The nine windows of 3 by 3 that cover the middle cell propose these values, a row at a time. A
 // value is its cell's column in the source.
@@ -26,19 +22,15 @@ fn winner_of(proposed: [Int], take distance: fn(Int, Int) -> Distance) -> Int? {
   (try vote(middle, field, Matcher.new(source, source, distance, 3, 0))).x
 }
 
-fn apart(a: Int, b: Int) -> Distance { F64((a - b).abs()) }
-
-fn mismatch(a: Int, b: Int) -> Distance {
-  if a == b { 0.0 } else { 1.0 }
+test "among heights, the one in the middle wins" {
+  expect winner_of([2, 17, 9, 8, 3], absolute_gap) == 8
 }
-
-test "among heights, the one in the middle wins" { expect winner_of([2, 17, 9, 8, 3], apart) == 8 }
 
 test "among tiles, the one that the most windows propose wins" {
-  expect winner_of([2, 3, 3, 17, 4, 17, 5, 17, 6], mismatch) == 17
+  expect winner_of([2, 3, 3, 17, 4, 17, 5, 17, 6], differ) == 17
 }
 
-test "there's no winner if no window is matched" { expect winner_of([], apart) is none }
+test "there's no winner if no window is matched" { expect winner_of([], absolute_gap) is none }
 
 type Spot = Int where 0 <= it <= 2
 type Window = Int where 1 <= it <= 3
@@ -72,13 +64,9 @@ test "the winner is proposed, and no other proposal is nearer to what all the wi
   }
 }
 
-fn same_or_never(a: Int, b: Int) -> Distance {
-  if a == b { 0.0 } else { F64.infinity() }
-}
-
 // Values more than 5 apart can't stand in for each other.
 fn near_or_never(a: Int, b: Int) -> Distance {
-  if (a - b).abs() <= 5 { apart(a, b) } else { F64.infinity() }
+  if (a - b).abs() <= 5 { absolute_gap(a, b) } else { F64.infinity() }
 }
 
 test "one window that's infinitely far from the rest doesn't outvote them" {
@@ -87,7 +75,7 @@ test "one window that's infinitely far from the rest doesn't outvote them" {
 }
 
 fn near_or(a: Int, b: Int, penalty: F64) -> Distance {
-  if (a - b).abs() <= 5 { apart(a, b) } else { penalty }
+  if (a - b).abs() <= 5 { absolute_gap(a, b) } else { penalty }
 }
 
 test "two windows don't outvote seven, if the largest float stands for never" {

@@ -1,6 +1,7 @@
 import patchmatch { Distance, Filled, Grid, Point, Problem, Rect, fill, fill_from, match_within }
 import random
-import ./model { Sketch, Window, drawn, expect_sound, gap, is_clear, static_at, windows_of }
+import ./model { Sketch, Window, drawn, expect_sound, is_clear, static_at, windows_of }
+import /fixtures/distances { differ, gap }
 
 fn expected_problem(target: Grid<Int>, source: Grid<Int>, window: Size) -> Problem? {
   if target.area().points().all(cell => target.mark_at(cell) != :hole) { return none }
@@ -59,10 +60,6 @@ test "what's in a hole makes no difference" {
   expect results[0] == results[1]
 }
 
-fn mismatch(a: Text, b: Text) -> Distance {
-  if a == b { 0.0 } else { 1.0 }
-}
-
 fn brick_at(at: Point) -> Text {
   is_joint = at.x % 6 == if at.y / 3 % 2 == 0 { 1 } else { 4 }
   if at.y % 3 == 1 { "bed" } else if is_joint { "joint" } else { "brick" }
@@ -72,11 +69,7 @@ test "a wall is rebuilt exactly, in the middle, at an edge or in a corner" {
   wall = Grid.filled_by(34, 28, brick_at)
   var grid = copy wall, rng = random.new(1)
   grid.erase(each(Rect.sized(11, 9, 12, 10), Rect.sized(0, 8, 9, 9), Rect.sized(24, 19, 10, 9)))
-  expect fill(grid, mismatch, () => rng.next()).grid.cells() == wall.cells()
-}
-
-fn tile_distance(a: Char, b: Char) -> Distance {
-  if a == b { 0.0 } else { 1.0 }
+  expect fill(grid, differ, () => rng.next()).grid.cells() == wall.cells()
 }
 
 test "streets are mended, and most of the result then moves as one region" {
@@ -84,11 +77,11 @@ test "streets are mended, and most of the result then moves as one region" {
   var map = Grid.new(16, 4, rows.flat_map(row => row.char_list())), rng = random.new(1)
   map.erase_where((_, tile) => tile == '?')
   map.forbid(Rect.sized(0, 0, 1, 4))
-  filled = fill(map, tile_distance, () => rng.next(), window: 3)
+  filled = fill(map, differ, () => rng.next(), window: 3)
   expect filled.grid.cells().chunks(16).map(row => row.map(tile => "{tile}").join(""))
     == ["#..#..#..#..#..#", "#..#..#..#..#..#", "################", "#..#..#..#..#..#"]
 
-  largest = match_within(filled.grid, tile_distance, () => rng.next(), window: 3).field.regions()[0]
+  largest = match_within(filled.grid, differ, () => rng.next(), window: 3).field.regions()[0]
   expect largest.windows.size == 20 and largest.offset == Point { x: -3, y: 0 }
 }
 
@@ -99,9 +92,9 @@ test "a forbidden thing isn't cloned, even where it would fit best" {
   grid.erase(Rect.sized(13, 3, 2, 2))
   var rng = random.new(1)
   middle = Point { x: 13, y: 3 }
-  expect fill(grid, mismatch, () => rng.next(), window: 3).grid.get(middle) == "statue"
+  expect fill(grid, differ, () => rng.next(), window: 3).grid.get(middle) == "statue"
   grid.forbid_where((_, tile) => tile == "statue")
-  expect fill(grid, mismatch, () => rng.next(), window: 3).grid.get(middle) == "lawn"
+  expect fill(grid, differ, () => rng.next(), window: 3).grid.get(middle) == "lawn"
 }
 
 test "a later fill may copy a filled cell, but still not a forbidden one" {
@@ -182,10 +175,6 @@ test "two holes that need different fills are both rebuilt" {
   expect wrong_cells(fill(grid, differ, () => rng.next(), window: 5), whole) == 0
 }
 
-fn differ(a: Int, b: Int) -> Distance {
-  if a == b { 0.0 } else { 1.0 }
-}
-
 fn wrong_cells(filled: Filled<Int>, whole: Grid<Int>) -> Int {
   whole.area().points().count(cell => filled.grid.get(cell) != whole.get(cell))
 }
@@ -221,14 +210,14 @@ fn dune_at(at: Point) -> F64 {
   0.5 + 0.4 * (x / 3.0 + y / 2.0 + 1.2 * (y / 2.5).sin()).sin() + 0.08 * (x / 9.0).sin()
 }
 
-fn squared_gap(a: F64, b: F64) -> Distance { (a - b) * (a - b) }
+fn dune_gap(a: F64, b: F64) -> Distance { (a - b) * (a - b) }
 
 // A few poor matches on the rim used to send a ridge astray, with errors of about 0.2.
 test "ridges are carried across a hole, even with no refining" {
   dunes = Grid.filled_by(72, 20, dune_at)
   var grid = copy dunes, rng = random.new(each(0..5)), error = 0.0
   grid.erase(Rect.sized(26, 6, 20, 8))
-  filled = fill(grid, squared_gap, () => rng.next(), rounds: 0)
-  for i, height in filled.grid.cells() { error += squared_gap(height, dunes.cells()[i]) }
+  filled = fill(grid, dune_gap, () => rng.next(), rounds: 0)
+  for i, height in filled.grid.cells() { error += dune_gap(height, dunes.cells()[i]) }
   expect (error / 160.0).sqrt() < 0.12
 }

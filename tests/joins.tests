@@ -3,11 +3,8 @@ import patchmatch {
   Distance, Filled, Grid, Join, JoinDirection, JoinRule, Point, Rect, fill, fill_from, rule_from,
 }
 import random
-import ./model { Sketch, Window, drawn, expect_sound, gap, placeholder, static_at }
-
-fn differ(a: Int, b: Int) -> Distance {
-  if a == b { 0.0 } else { 1.0 }
-}
+import ./model { Sketch, Window, drawn, expect_sound, static_at }
+import /fixtures/distances { differ, gap, placeholder }
 
 fn across(x: Int, y: Int) -> Join { Join { cell: Point { x, y }, direction: :across } }
 

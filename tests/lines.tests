@@ -1,12 +1,9 @@
 // That a thin line is carried across a deep hole, whichever row or column it lies on.
 import patchmatch { Distance, Grid, Point, Rect, fill }
 import random
+import /fixtures/distances { differ }
 
 type Heading = across | down
-
-fn differ(a: Int, b: Int) -> Distance {
-  if a == b { 0.0 } else { 1.0 }
-}
 
 // How many of four seeds give back a map with these lines exactly.
 fn times_mended(lines: [Int], heading: Heading) -> Int {

@@ -1,6 +1,7 @@
 import patchmatch { Distance, Field, Grid, Point, Problem, fill, match_between, match_within }
 import random
-import ./model { Length, Sketch, Window, cost_of, drawn, gap, is_apart, is_clear, windows_of }
+import ./model { Length, Sketch, Window, cost_of, drawn, is_apart, is_clear, windows_of }
+import /fixtures/distances { gap }
 
 fn expected_problem(target: Grid<Int>, source: Grid<Int>, window: Size, shift: Int) -> Problem? {
   windows = windows_of(target, window)
@@ -62,15 +63,15 @@ type Maker = search | fill
 // How an earlier field came about. Its grid, window and distance aren't those of the new search.
 data Earlier { maker: Maker, sketch: Sketch, window: Window }
 
-fn unlike(_: Int, _: Int) -> Distance { 0.5 }
+fn always_half(_: Int, _: Int) -> Distance { 0.5 }
 
 // It's none if the earlier call was refused.
 fn Earlier.field(self, edit rng: random.Rng) -> Field? {
   grid = drawn(@sketch)
   {
     match @maker {
-      :search => match_between(grid, grid, unlike, () => rng.next(), @window, 0).field
-      :fill => fill(grid, unlike, () => rng.next(), @window, 1, 1).field
+      :search => match_between(grid, grid, always_half, () => rng.next(), @window, 0).field
+      :fill => fill(grid, always_half, () => rng.next(), @window, 1, 1).field
     }
   } catch _ {
     none

@@ -2,6 +2,7 @@
 // marks.
 import patchmatch { Distance, Filled, Grid, Point, Rect }
 import random
+import /fixtures/distances { gap, placeholder }
 
 pub type Length = Int where 1 <= it <= 9
 pub type Window = Int where 1 <= it <= 4
@@ -10,14 +11,6 @@ pub type Blots = List<Blot> where it.size <= 3
 
 // There are few values, so that matches often tie.
 pub data Sketch { width: Length, height: Length, values: [u8; 11], holes: Blots, forbidden: Blots }
-
-pub const placeholder = -1
-
-// It isn't symmetric, so that a test notices if the two cells are swapped.
-pub fn gap(cell: Int, source: Int) -> Distance {
-  if cell == placeholder or source == placeholder { panic("a hole's placeholder was compared") }
-  F64(if cell > source { cell - source } else { 2 * (source - cell) })
-}
 
 fn Blot.rect(self) -> Rect { Rect.sized(@x - 2, @y - 2, @width, @height) }
 

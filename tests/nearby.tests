@@ -1,10 +1,7 @@
 // That a good match near a hole is found, however much other ground there is.
 import patchmatch { Distance, Grid, Point, Rect, fill }
 import random
-
-fn differ(a: Int, b: Int) -> Distance {
-  if a == b { 0.0 } else { 1.0 }
-}
+import /fixtures/distances { differ }
 
 type Window = Int where 2 <= it <= 5
 type Step = Int where -20 <= it <= 20

@@ -1,6 +1,7 @@
 import patchmatch { Distance, Grid, Point, Rect, fill_from, match_between, match_within }
 import random
-import ./model { Sketch, Window, cost_of, drawn, gap, static_at, windows_of }
+import ./model { Sketch, Window, cost_of, drawn, static_at, windows_of }
+import /fixtures/distances { differ, gap, same_or_never }
 
 test "no window's match gets worse in a pass" (sketch: Sketch, window: Window, seed: u8) {
   grid = drawn(sketch)
@@ -40,30 +41,27 @@ test "a good guess spreads to every window of a copied piece" {
   expect field.area().points().all(corner => field.get(corner)?.source == corner.plus(offset))
 }
 
-fn mismatch(a: Point, b: Point) -> Distance {
-  if a == b { 0.0 } else { 1.0 }
-}
-
 // The generator is stuck on the middle window's source, and a pass only carries that one way.
 test "passes take turns in direction, in a search, on a fill's rim and in its rounds" {
   source = Grid.filled_by(80, 3, point => point)
   var target = copy source
   target.erase(Rect.sized(0, 1, 80, 1))
-  expect match_between(target, source, mismatch, () => 40, 3, passes: 2).field.regions().size == 1
+  expect match_between(target, source, differ, () => 40, 3, passes: 2).field.regions().size == 1
 
   (passes, rounds) = each((1, 0), (0, 2))
-  expect fill_from(target, source, mismatch, () => 40, 3, passes, rounds).grid.cells()
+  expect fill_from(target, source, differ, () => 40, 3, passes, rounds).grid.cells()
     == source.cells()
 }
 
-fn apart(a: Point, b: Point) -> Distance { F64((a.x - b.x).abs() + (a.y - b.y).abs()) }
+fn steps_between(a: Point, b: Point) -> Distance { F64((a.x - b.x).abs() + (a.y - b.y).abs()) }
 
 // One window has no neighbors, and 100 passes of blind tries would seldom hit one source in 14,400.
 test "random tries at shrinking distances close in on the best source" {
   source = Grid.filled_by(120, 120, point => point)
   target = Grid.new(1, 1, [Point { x: 101, y: 17 }])
   var rng = random.new(each(0..5))
-  expect match_between(target, source, apart, () => rng.next(), 1, 100).field.total_cost() == 0.0
+  expect match_between(target, source, steps_between, () => rng.next(), 1, 100).field.total_cost()
+    == 0.0
 }
 
 // The tries around a match reach half way across the grid, so they'd never cross this one.
@@ -88,10 +86,6 @@ test "passes come close to trying every source" {
   expect least <= search.field.total_cost() <= 1.15 * least
   search.improve(() => rng.next(), passes: 40)
   expect least <= search.field.total_cost() <= 1.02 * least
-}
-
-fn same_or_never(a: Int, b: Int) -> Distance {
-  if a == b { 0.0 } else { F64.infinity() }
 }
 
 test "an infinite distance is worse than any other" {

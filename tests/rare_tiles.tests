@@ -13,8 +13,8 @@ fn suits_walls(first: Int, second: Int, direction: JoinDirection) -> Bool {
   second != wall or first % 4 == 2 + Int(direction)
 }
 
-fn differ_by(a: Int, b: Int, gap: Distance) -> Distance {
-  if a == b { 0.0 } else { gap }
+fn differ_by(a: Int, b: Int, amount: Distance) -> Distance {
+  if a == b { 0.0 } else { amount }
 }
 
 // A source's rows and columns that are near its edges, where few windows cover a cell, or far away.

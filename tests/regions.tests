@@ -1,6 +1,7 @@
 import patchmatch { Distance, Field, Grid, Point, Rect, fill, match_between, match_within }
 import random
-import ./model { Sketch, Window, cells_of, drawn, gap, static_at, windows_of }
+import ./model { Sketch, Window, cells_of, drawn, static_at, windows_of }
+import /fixtures/distances { gap, squared_gap }
 
 fn is_beside(a: Point, b: Point) -> Bool { (a.x - b.x).abs() + (a.y - b.y).abs() == 1 }
 
@@ -94,8 +95,6 @@ test "flat ground, where every match ties, moves in a few large regions" {
   var rng = random.new(each(0..5))
   expect match_between(target, source, gap, () => rng.next(), window: 3).field.regions().size <= 4
 }
-
-fn squared_gap(a: Int, b: Int) -> Distance { F64((a - b) * (a - b)) }
 
 test "a target of nothing but holes is matched at no cost, and has no regions" {
   source = Grid.filled_by(12, 12, static_at)

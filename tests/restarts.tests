@@ -1,12 +1,7 @@
 // Searches that start from an earlier field.
 import patchmatch { Distance, Field, Grid, Match, Point, Rect, fill, match_between, match_within }
 import random
-
-fn squared_gap(a: Int, b: Int) -> Distance { F64((a - b) * (a - b)) }
-
-fn differ(a: Int, b: Int) -> Distance {
-  if a == b { 0.0 } else { 1.0 }
-}
+import /fixtures/distances { differ, squared_gap }
 
 fn matches_of(field: Field) -> List<Match> {
   field.area().points().filter_map(corner => field.get(corner))

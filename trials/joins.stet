@@ -2,7 +2,8 @@
 // joins, the costs and the times.
 import patchmatch { Distance, Filled, Grid, JoinDirection, JoinRule, Rect, Side, fill, rule_from }
 import random
-import ./terrain { corners_agree, differ, height_at, squared_gap, tile_at }
+import ./terrain { corners_agree, height_at, tile_at }
+import /fixtures/distances { differ, squared_gap }
 
 fn is_gentle(first: Int, second: Int, _: JoinDirection) -> Bool { (first - second).abs() <= 700 }
 

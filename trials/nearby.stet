@@ -2,7 +2,7 @@
 // hole.
 import patchmatch { Grid, Point, Rect, Side, fill }
 import random
-import ./terrain { differ }
+import /fixtures/distances { differ }
 
 // Panics unless at least 18 of seeds 1 to 20 give back the map exactly.
 fn check(map: Grid<Int>, hole: Rect, window: Side = 7) {

@@ -1,7 +1,8 @@
 // Fills holes that only one rare tile can close, wherever it lies and whatever it looks like.
 import patchmatch { Distance, Filled, Grid, Join, JoinDirection, JoinRule, Point, Rect, fill }
 import random
-import ./terrain { corners_agree, differ }
+import ./terrain { corners_agree }
+import /fixtures/distances { differ }
 
 const frame = 100
 const door = 101

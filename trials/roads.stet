@@ -1,7 +1,7 @@
 // Fills a deep hole in maps of thin roads, at full size, and counts the seeds that mend each one.
 import patchmatch { Grid, Rect, fill }
 import random
-import ./terrain { differ }
+import /fixtures/distances { differ }
 
 // Whether at least 17 of seeds 1 to 20 give back the map exactly.
 fn is_mended(map: Grid<Int>, hole: Rect) -> Bool {

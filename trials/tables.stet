@@ -1,7 +1,7 @@
 // Times fills whose rule for joins, or whose distance, is given a large table as its setting.
 import patchmatch { Distance, Filled, Grid, JoinDirection, JoinRule, Point, Rect, fill }
 import random
-import ./terrain { differ }
+import /fixtures/distances { differ }
 
 type Pairs = Set<(Int, Int)>
 

@@ -17,12 +17,6 @@ pub fn height_at(at: Point, map: Int) -> Int {
   (1000.0 * wave(at.x, at.y, map)).floor().to_int() else panic("a wave is finite")
 }
 
-pub fn differ(a: Int, b: Int) -> Distance {
-  if a == b { 0.0 } else { 1.0 }
-}
-
-pub fn squared_gap(a: Int, b: Int) -> Distance { F64((a - b) * (a - b)) }
-
 pub fn corners_agree(first: Int, second: Int, direction: JoinDirection) -> Bool {
   match direction {
     :across => ((first >> 1) & 5) == (second & 5)
