@@ -2,6 +2,7 @@ import random
 import ./field { Match }
 import ./geometry { window_at }
 import /fixtures/distances { absolute_gap }
+import /fixtures/maps { tartan_at }
 
 // The fields of a job's two fills, and of the one that's kept.
 data Contest { grown: Field, enlarged: Field, kept: Field }
@@ -18,13 +19,11 @@ fn contest_of(job: Job<Int>, seed: Int) -> Contest {
   Contest { grown: grown.field, enlarged: enlarged.field, kept: kept.field }
 }
 
-// The first grid's slanting lines slip between the diagonals of the blocks, and the second's
-// squares are larger than the window.
+// These slanting lines slip between the diagonals of the blocks, so they favor a grown fill. The
+// tartan's squares are larger than the window, so they favor an enlarged one.
 fn lines_at(at: Point) -> Int {
   if (at.x + at.y) % 4 == 1 { 9 } else { 0 }
 }
-
-fn squares_at(at: Point) -> Int { at.x / 8 % 2 + 2 * (at.y / 8 % 2) }
 
 // Checks which fill is kept, and returns how much worse the enlarged one was than the grown one.
 fn checked_margin(cell_at: fn(Point) -> Int, seed: Int) -> F64 {
@@ -41,7 +40,7 @@ test "a grown fill is kept when it matches better than an enlarged one" {
 }
 
 test "an enlarged fill is kept when it matches better than a grown one" {
-  expect [0, 1, 2, 3].map(seed => checked_margin(squares_at, seed)).any(margin => margin < 0.0)
+  expect [0, 1, 2, 3].map(seed => checked_margin(tartan_at, seed)).any(margin => margin < 0.0)
 }
 
 type Inset = Int where 0 <= it <= 4
@@ -61,7 +60,7 @@ fn holes_of(plots: [Plot; 4]) -> List<Rect> {
 }
 
 fn ground_at(plots: [Plot; 4], at: Point) -> Int {
-  if plots[at.x / 18 + 2 * (at.y / 18)].has_lines { lines_at(at) } else { squares_at(at) }
+  if plots[at.x / 18 + 2 * (at.y / 18)].has_lines { lines_at(at) } else { tartan_at(at) }
 }
 
 fn matches_over(hole: Rect, field: Field) -> List<Match> {

@@ -3,8 +3,7 @@ import ./grid { Grid }
 import ./job { Effort }
 import ./joins { JoinDirection }
 import /fixtures/distances { absolute_gap }
-
-fn is_near(first: Int, second: Int, _: JoinDirection) -> Bool { (first - second).abs() <= 1 }
+import /fixtures/rules { is_near }
 
 // The canvas whose two holes are copied from these columns of the source.
 fn canvas_from(job: Job<Int>, left: Int, right: Int) -> Canvas<Int> {

@@ -3,8 +3,9 @@ import patchmatch {
   Distance, Grid, Point, Rect, Side, fill, fill_from, match_between, match_within,
 }
 import random
-import ./model { Window, cells_of, static_at, windows_of }
+import ./model { Window, cells_of, windows_of }
 import /fixtures/distances { gap }
+import /fixtures/maps { static_at }
 
 type Call = match_within | match_between | fill | fill_from
 

@@ -1,7 +1,8 @@
 import patchmatch { Distance, Filled, Grid, Point, Problem, Rect, fill, fill_from, match_within }
 import random
-import ./model { Sketch, Window, drawn, expect_sound, is_clear, static_at, windows_of }
+import ./model { Sketch, Window, drawn, expect_sound, is_clear, windows_of }
 import /fixtures/distances { differ, gap }
+import /fixtures/maps { static_at, tartan_at }
 
 fn expected_problem(target: Grid<Int>, source: Grid<Int>, window: Size) -> Problem? {
   if target.area().points().all(cell => target.mark_at(cell) != :hole) { return none }
@@ -125,8 +126,6 @@ test "rounds of refining leave the filled part more like the rest" {
   expect refined.field.total_cost() < 0.9 * rough.field.total_cost()
 }
 
-fn tartan_at(at: Point) -> Int { at.x / 8 % 2 + 2 * (at.y / 8 % 2) }
-
 // A window of 3 can't tell where in a square of 8 it is, but it can on a grid a quarter the size.
 test "shapes that are larger than the window are rebuilt, by way of smaller grids" {
   tartan = Grid.filled_by(64, 64, tartan_at)
@@ -212,7 +211,7 @@ fn dune_at(at: Point) -> F64 {
 
 fn dune_gap(a: F64, b: F64) -> Distance { (a - b) * (a - b) }
 
-// A few poor matches on the rim used to send a ridge astray, with errors of about 0.2.
+// A few poor matches on the rim would send a ridge astray, with errors of about 0.2.
 test "ridges are carried across a hole, even with no refining" {
   dunes = Grid.filled_by(72, 20, dune_at)
   var grid = copy dunes, rng = random.new(each(0..5)), error = 0.0

@@ -3,8 +3,10 @@ import patchmatch {
   Distance, Filled, Grid, Join, JoinDirection, JoinRule, Point, Rect, fill, fill_from, rule_from,
 }
 import random
-import ./model { Sketch, Window, drawn, expect_sound, static_at }
+import ./model { Sketch, Window, drawn, expect_sound }
 import /fixtures/distances { differ, gap, placeholder }
+import /fixtures/maps { static_at }
+import /fixtures/rules { always_says, counts_across, is_near }
 
 fn across(x: Int, y: Int) -> Join { Join { cell: Point { x, y }, direction: :across } }
 
@@ -17,17 +19,11 @@ fn grid_of(width: Int, cells: [Int]) -> Grid<Int> {
   grid
 }
 
-fn counts_up(first: Int, second: Int, direction: JoinDirection) -> Bool {
-  direction == :across and second == first + 1
-}
-
-fn always_says(_: Int, _: Int, _: JoinDirection, answer: Bool) -> Bool { answer }
-
 test "a row is filled so that it counts up" {
   target = grid_of(5, [1, placeholder, placeholder, placeholder, 5])
   var rng = random.new(each(1..=20))
   filled =
-    fill_from(target, grid_of(5, [3, 5, 2, 1, 4]), differ, () => rng.next(), 1, fits: counts_up)
+    fill_from(target, grid_of(5, [3, 5, 2, 1, 4]), differ, () => rng.next(), 1, fits: counts_across)
   expect filled.grid.cells() == [1, 2, 3, 4, 5] and filled.bad_joins == []
   for (x, from) in [(1, 2), (2, 0), (3, 4)] {
     expect filled.origin(Point { x, y: 0 }) == Point { x: from, y: 0 }
@@ -38,7 +34,7 @@ test "a rule for joins across refuses every join of a column" {
   target = grid_of(1, [1, placeholder, placeholder, placeholder, 5])
   var rng = random.new(each(1..=20))
   filled =
-    fill_from(target, grid_of(1, [3, 5, 2, 1, 4]), differ, () => rng.next(), 1, fits: counts_up)
+    fill_from(target, grid_of(1, [3, 5, 2, 1, 4]), differ, () => rng.next(), 1, fits: counts_across)
   expect filled.bad_joins == [down(0, 0), down(0, 1), down(0, 2), down(0, 3)]
 }
 
@@ -46,12 +42,10 @@ test "a hole that can't be closed is filled, and a join of two known cells isn't
   var source = grid_of(2, [2, 7]), rng = random.new(each(1..=20))
   source.forbid_where((_, value) => value == 2)
   target = grid_of(4, [1, placeholder, 3, 9])
-  filled = fill_from(target, source, differ, () => rng.next(), 1, fits: counts_up)
+  filled = fill_from(target, source, differ, () => rng.next(), 1, fits: counts_across)
   expect filled.grid.cells() == [1, 7, 3, 9]
   expect filled.bad_joins == [across(0, 0), across(1, 0)]
 }
-
-fn is_near(first: Int, second: Int, _: JoinDirection) -> Bool { (first - second).abs() <= 1 }
 
 test "a hole is made to fit a forbidden cell, beside it or above it" {
   (width, hole) = each((2, Point { x: 1, y: 0 }), (1, Point { x: 0, y: 1 }))
@@ -87,7 +81,7 @@ fn is_listed(first: Int, second: Int, direction: JoinDirection, allowed: Allowed
   allowed[16 * Int(direction) + 4 * first + second]
 }
 
-// The ticket's words, as slow code.
+// A slow model of the report: the joins that have a filled cell, and that the rule refuses.
 fn bad_joins_of(filled: Grid<Int>, target: Grid<Int>, fits: JoinRule<Int>) -> List<Join> {
   var bad = List<Join>()
   for cell in target.area().points() {
@@ -160,7 +154,7 @@ test "a grid that has just one window is mended by moving that window" {
   target = grid_of(2, [placeholder; 4])
   source = grid_of(5, [0, 0, 0, 2, 3, 0, 0, 0, 5, 6])
   var rng = random.new(each(1..=10))
-  filled = fill_from(target, source, gap, () => rng.next(), 2, fits: counts_up)
+  filled = fill_from(target, source, gap, () => rng.next(), 2, fits: counts_across)
   expect filled.grid.cells() == [2, 3, 5, 6]
   expect_sound(filled, target, source, 2)
 }
@@ -170,7 +164,7 @@ test "the one tile that fits is found, though it's rare" {
   rare = Point { x: 171, y: 188 }
   source = Grid.filled_by(200, 200, at => if at == rare { 2 } else { 10 + at.x / 4 })
   var rng = random.new(each(1..=5))
-  filled = fill_from(target, source, differ, () => rng.next(), 1, fits: counts_up)
+  filled = fill_from(target, source, differ, () => rng.next(), 1, fits: counts_across)
   expect filled.origin(Point { x: 1, y: 0 }) == rare and filled.bad_joins == []
 }
 
@@ -178,7 +172,7 @@ test "so is the one way to count across a long gap" {
   target = grid_of(30, [0] + List.filled(28, placeholder) + [29])
   source = Grid.filled_by(30, 1, at => at.x * 7 % 30)
   var rng = random.new(each(1..=10))
-  expect fill_from(target, source, differ, () => rng.next(), 1, fits: counts_up).bad_joins == []
+  expect fill_from(target, source, differ, () => rng.next(), 1, fits: counts_across).bad_joins == []
 }
 
 // With a window of 1, any of the four values could be copied.
@@ -223,7 +217,7 @@ test "a tile that would fit isn't used if it's in no source window" {
   target = grid_of(3, [1, placeholder, 3, 0, 0, 0])
   source = grid_of(5, [7, 7, placeholder, 2, placeholder, 7, 7, 7, 7, 7])
   var rng = random.new(each(1..=10))
-  filled = fill_from(target, source, gap, () => rng.next(), 2, fits: counts_up)
+  filled = fill_from(target, source, gap, () => rng.next(), 2, fits: counts_across)
   expect filled.grid.cells()[1] == 7
 }
 

@@ -1,7 +1,6 @@
-// Small generated grids, and the spec's words as slow code that only reads a grid's cells and
+// Small generated grids, and the rules of NOTES.md as slow code that only reads a grid's cells and
 // marks.
 import patchmatch { Distance, Filled, Grid, Point, Rect }
-import random
 import /fixtures/distances { gap, placeholder }
 
 pub type Length = Int where 1 <= it <= 9
@@ -85,10 +84,4 @@ pub fn expect_sound(filled: Filled<Int>, target: Grid<Int>, source: Grid<Int>, w
 
   expect filled.field.regions().sum(region => region.windows.size)
     == target.area().points().count(corner => filled.field.get(corner) is not none)
-}
-
-// Cells from 0 to 255 with no pattern, so that a window only matches a copy of itself.
-pub fn static_at(point: Point) -> Int {
-  var rng = random.stream(point.x, point.y)
-  rng.below(256)
 }

@@ -1,7 +1,8 @@
 import patchmatch { Distance, Grid, Point, Rect, fill_from, match_between, match_within }
 import random
-import ./model { Sketch, Window, cost_of, drawn, static_at, windows_of }
+import ./model { Sketch, Window, cost_of, drawn, windows_of }
 import /fixtures/distances { differ, gap, same_or_never }
+import /fixtures/maps { static_at }
 
 test "no window's match gets worse in a pass" (sketch: Sketch, window: Window, seed: u8) {
   grid = drawn(sketch)

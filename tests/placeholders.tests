@@ -2,8 +2,9 @@
 import patchmatch { Field, Filled, Grid, Join, Mark, Match, Point, Problem, Rect }
 import patchmatch { fill, fill_from, match_between, match_within, rule_from }
 import random
-import ./model { Sketch, Window, drawn, static_at }
+import ./model { Sketch, Window, drawn }
 import /fixtures/distances { gap, placeholder }
+import /fixtures/maps { static_at }
 
 type Call = match_within | match_between | fill | fill_from | fill_by_rule
 

@@ -1,7 +1,9 @@
 // That a tile which fits is found, if some window's match could lead to it.
 import patchmatch { Distance, Grid, JoinDirection, Point, Rect, fill_from }
 import random
-import ./model { Window, cells_of, is_clear, static_at, windows_of }
+import ./model { Window, cells_of, is_clear, windows_of }
+import /fixtures/maps { static_at }
+import /fixtures/rules { counts_up }
 
 const wall = 1000
 const door = 1001
@@ -44,8 +46,6 @@ test "a hole in a wall gets a door just if one can be copied there" (
   filled = fill_from(target, source, distance, () => rng.next(), window, 1, 1, suits_walls)
   expect (filled.grid.get(hole) == door) == can_copy and filled.bad_joins.is_empty() == can_copy
 }
-
-fn counts_up(first: Int, second: Int, _: JoinDirection) -> Bool { second == first + 1 }
 
 // The middle cell has no known neighbor, and the three tiles don't lie side by side in the source.
 test "a chain of rare tiles is found too" (rows: [Line; 3], look_alike: Bool, seed: u8) {

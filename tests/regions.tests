@@ -1,7 +1,8 @@
 import patchmatch { Distance, Field, Grid, Point, Rect, fill, match_between, match_within }
 import random
-import ./model { Sketch, Window, cells_of, drawn, static_at, windows_of }
+import ./model { Sketch, Window, cells_of, drawn, windows_of }
 import /fixtures/distances { gap, squared_gap }
+import /fixtures/maps { static_at }
 
 fn is_beside(a: Point, b: Point) -> Bool { (a.x - b.x).abs() + (a.y - b.y).abs() == 1 }
 

@@ -2,6 +2,7 @@
 import patchmatch { Distance, Field, Grid, Match, Point, Rect, fill, match_between, match_within }
 import random
 import /fixtures/distances { differ, squared_gap }
+import /fixtures/maps { height_at }
 
 fn matches_of(field: Field) -> List<Match> {
   field.area().points().filter_map(corner => field.get(corner))
@@ -13,14 +14,7 @@ fn sources_of(field: Field) -> List<(Int, Int)> {
 
 fn costs_of(field: Field) -> List<F64> { matches_of(field).map(found => found.cost) }
 
-// Height map 1, at 48 by 48.
-fn heights() -> Grid<Int> {
-  Grid.filled_by(48, 48, at => {
-    (x, y) = (F64(at.x), F64(at.y))
-    wave = (0.23 * x + 1.0).sin() + (0.31 * y + 2.0).sin() + (0.37 * (x + y) + 3.0).sin()
-    (1000.0 * wave).floor().to_int() else panic("a wave is finite")
-  })
-}
+fn heights(phase: Int = 1) -> Grid<Int> { Grid.filled_by(48, 48, at => height_at(at, phase)) }
 
 fn field_within(grid: Grid<Int>) -> Field {
   var rng = random.new(1)
@@ -223,8 +217,7 @@ test "the passes follow as in a new search, and are counted from 0" {
 }
 
 test "so they do between two grids, all at once or one at a time" {
-  target = heights()
-  source = Grid.filled_by(48, 48, at => target.cells()[at.x * 48 + at.y] + 100)
+  (target, source) = (heights(1), heights(2))
   var rng = random.new(1)
   earlier = match_between(target, source, squared_gap, () => rng.next(), passes: 0).field
 

@@ -2,17 +2,16 @@
 // joins, the costs and the times.
 import patchmatch { Distance, Filled, Grid, JoinDirection, JoinRule, Rect, Side, fill, rule_from }
 import random
-import ./terrain { corners_agree, height_at, tile_at }
 import /fixtures/distances { differ, squared_gap }
+import /fixtures/maps { height_at, tile_at }
+import /fixtures/rules { always_says, corners_agree }
 
 fn is_gentle(first: Int, second: Int, _: JoinDirection) -> Bool { (first - second).abs() <= 700 }
-
-fn always_says(_: Int, _: Int, _: JoinDirection, answer: Bool) -> Bool { answer }
 
 type Ground = coast | heights
 type Rule = corners | sample | gentle | everything | nothing
 
-// Maps 1 to 20 are `size` wide, with a hole in the middle, and each is filled with its own seed.
+// A trial fills 20 maps, each with its own seed. They're `size` wide, with a hole in the middle.
 data Trial { ground: Ground, rule: Rule, size: Side, hole: Side, window: Side = 7 }
 
 // `cost` and `time` are multiples of those without the rule.

@@ -1,8 +1,8 @@
 // Fills holes that only one rare tile can close, wherever it lies and whatever it looks like.
 import patchmatch { Distance, Filled, Grid, Join, JoinDirection, JoinRule, Point, Rect, fill }
 import random
-import ./terrain { corners_agree }
 import /fixtures/distances { differ }
+import /fixtures/rules { corners_agree }
 
 const frame = 100
 const door = 101

@@ -1,8 +1,8 @@
 // Searches maps again from an earlier field, and counts the matches that move.
 import patchmatch { Distance, Field, Grid, Point, Rect, match_within }
 import random
-import ./terrain { height_at, tile_at }
 import /fixtures/distances { differ, squared_gap }
+import /fixtures/maps { height_at, tile_at }
 
 fn moved_in(field: Field, earlier: Field) -> List<Point> {
   field.area().points().filter(corner => field.offset(corner) != earlier.offset(corner))

@@ -7,7 +7,7 @@ type Pairs = Set<(Int, Int)>
 
 fn looked_up(a: Int, b: Int, distances: List<List<Distance>>) -> Distance { distances[a][b] }
 
-fn is_listed(first: Int, second: Int, _: JoinDirection, pairs: Pairs) -> Bool {
+fn is_in_table(first: Int, second: Int, _: JoinDirection, pairs: Pairs) -> Bool {
   pairs.has((first, second))
 }
 
@@ -54,7 +54,7 @@ fn compare(tabled: Timed, plain: Timed, max_ratio: Int) {
 fn check_large_hole() {
   grid = map_with(1000, 1000, [Rect.sized(20, 20, 500, 500)])
   compare(
-    timed(grid, differ, is_listed(_, _, _, pairs_with_sum(1))),
+    timed(grid, differ, is_in_table(_, _, _, pairs_with_sum(1))),
     timed(grid, differ, has_sum(_, _, _, 1)),
     max_ratio: 2,
   )
@@ -62,7 +62,7 @@ fn check_large_hole() {
 
 fn check_far_holes() {
   grid = map_with(2000, 1500, [Rect.sized(20, 20, 1, 1), Rect.sized(1980, 1480, 1, 1)])
-  Timed { filled, time } = timed(grid, differ, is_listed(_, _, _, pairs_with_sum(1)))
+  Timed { filled, time } = timed(grid, differ, is_in_table(_, _, _, pairs_with_sum(1)))
   if filled.grid.get(Point { x: 20, y: 20 }) != 120 { panic("the first hole is wrong") }
   if filled.grid.get(Point { x: 1980, y: 1480 }) != 164 { panic("the second hole is wrong") }
   if not filled.bad_joins.is_empty() { panic("a join is bad") }
@@ -76,7 +76,7 @@ fn check_mending() {
   distances = List.filled_by(256, a => List.filled_by(256, b => differ(a, b)))
   plain = timed(grid, differ, has_sum(_, _, _, 0))
   compare(timed(grid, looked_up(_, _, distances), has_sum(_, _, _, 0)), plain, max_ratio: 5)
-  compare(timed(grid, differ, is_listed(_, _, _, pairs_with_sum(0))), plain, max_ratio: 5)
+  compare(timed(grid, differ, is_in_table(_, _, _, pairs_with_sum(0))), plain, max_ratio: 5)
 }
 
 fn main() {
