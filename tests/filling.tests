@@ -1,15 +1,8 @@
-import patchmatch { Distance, Filled, Grid, Point, Problem, Rect, fill, fill_from, match_within }
+import patchmatch { Distance, Filled, Grid, Point, Rect, fill, fill_from, match_within }
 import random
-import ./model { Sketch, Window, drawn, expect_sound, is_clear, windows_of }
+import ./model { Sketch, Window, drawn, expect_sound_fill, fill_problem }
 import /fixtures/distances { differ, gap }
 import /fixtures/maps { static_at, tartan_at }
-
-fn expected_problem(target: Grid<Int>, source: Grid<Int>, window: Size) -> Problem? {
-  if target.area().points().all(cell => target.mark_at(cell) != :hole) { return none }
-  if windows_of(target, window).is_empty() { return :window_too_large }
-  if windows_of(source, window).any(corner => is_clear(source, corner, window)) { return none }
-  :no_source
-}
 
 type Few = Int where 0 <= it <= 2
 
@@ -23,29 +16,29 @@ test "a fill copies recorded sources into the holes, and nothing else" (
   grid = drawn(sketch)
   var rng = random.new(seed)
   filled = fill(grid, gap, () => rng.next(), window, passes, rounds) catch problem {
-    expect problem == expected_problem(grid, grid, window)
+    expect problem == fill_problem(grid, grid, window)
     return
   }
 
-  expect_sound(filled, grid, grid, window)
+  expect_sound_fill(filled, grid, grid, window)
 }
 
 test "so does a fill from another grid" (sketches: (Sketch, Sketch), window: Window, seed: u8) {
   (target, source) = (drawn(sketches.0), drawn(sketches.1))
   var rng = random.new(seed)
   filled = fill_from(target, source, gap, () => rng.next(), window) catch problem {
-    expect problem == expected_problem(target, source, window)
+    expect problem == fill_problem(target, source, window)
     return
   }
 
-  expect_sound(filled, target, source, window)
+  expect_sound_fill(filled, target, source, window)
 }
 
 test "a grid of nothing but holes can be filled from another, but not from itself" {
   source = Grid.filled_by(16, 16, static_at)
   var target = Grid.filled_by(12, 9, _ => 0), rng = random.new(1)
   target.erase(target.area())
-  expect_sound(fill_from(target, source, gap, () => rng.next(), window: 3), target, source, 3)
+  expect_sound_fill(fill_from(target, source, gap, () => rng.next(), window: 3), target, source, 3)
   expect fill(target, gap, () => rng.next(), window: 3) fails :no_source
 }
 
@@ -201,7 +194,12 @@ test "deep holes are filled soundly, whether or not the halved grids have a sour
   grid.erase(Rect.sized(0, 0, each(9, 14, 17, 18), each(11, 15)))
   grid.forbid(Rect.sized(19, 7, 1, 1))
   window = each(1, 2, 3)
-  expect_sound(fill(grid, gap, () => rng.next(), window, passes: 1, rounds: 1), grid, grid, window)
+  expect_sound_fill(
+    fill(grid, gap, () => rng.next(), window, passes: 1, rounds: 1),
+    grid,
+    grid,
+    window,
+  )
 }
 
 fn dune_at(at: Point) -> F64 {

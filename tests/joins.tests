@@ -1,9 +1,9 @@
-// Fills that are given a rule for joins.
+// Fills that are given a rule for joins. Those that need a rare tile are in rare_tiles.tests.
 import patchmatch {
   Distance, Filled, Grid, Join, JoinDirection, JoinRule, Point, Rect, fill, fill_from, rule_from,
 }
 import random
-import ./model { Sketch, Window, drawn, expect_sound }
+import ./model { Sketch, Window, drawn, expect_sound_fill, grid_of }
 import /fixtures/distances { differ, gap, placeholder }
 import /fixtures/maps { static_at }
 import /fixtures/rules { always_says, counts_across, is_near }
@@ -11,13 +11,6 @@ import /fixtures/rules { always_says, counts_across, is_near }
 fn across(x: Int, y: Int) -> Join { Join { cell: Point { x, y }, direction: :across } }
 
 fn down(x: Int, y: Int) -> Join { Join { cell: Point { x, y }, direction: :down } }
-
-// A grid of some width, with a hole wherever a cell is `placeholder`.
-fn grid_of(width: Int, cells: [Int]) -> Grid<Int> {
-  var grid = Grid.new(width, cells.size / width, cells)
-  grid.erase_where((_, value) => value == placeholder)
-  grid
-}
 
 test "a row is filled so that it counts up" {
   target = grid_of(5, [1, placeholder, placeholder, placeholder, 5])
@@ -109,7 +102,7 @@ test "whatever the rule, a fill is sound and its report has exactly the bad join
   var rng = random.new(seed)
   filled = fill_from(target, source, gap, () => rng.next(), window, 1, 1, fits) catch _ { return }
   expect filled.bad_joins == bad_joins_of(filled.grid, target, fits)
-  expect_sound(filled, target, source, window)
+  expect_sound_fill(filled, target, source, window)
 }
 
 type Extent = Int where 1 <= it <= 3
@@ -134,7 +127,7 @@ test "a rule makes no separate hole worse, and leaves alone one that was right" 
   var first = random.new(seed), second = random.new(seed)
   plain = fill(grid, gap, () => first.next(), window, 1, 2)
   ruled = fill(grid, gap, () => second.next(), window, 1, 2, fits)
-  expect_sound(ruled, grid, grid, window)
+  expect_sound_fill(ruled, grid, grid, window)
   for hole in holes {
     before = count_at(hole, bad_joins_of(plain.grid, grid, fits))
     after = count_at(hole, bad_joins_of(ruled.grid, grid, fits))
@@ -156,23 +149,7 @@ test "a grid that has just one window is mended by moving that window" {
   var rng = random.new(each(1..=10))
   filled = fill_from(target, source, gap, () => rng.next(), 2, fits: counts_across)
   expect filled.grid.cells() == [2, 3, 5, 6]
-  expect_sound(filled, target, source, 2)
-}
-
-test "the one tile that fits is found, though it's rare" {
-  target = grid_of(3, [1, placeholder, 3])
-  rare = Point { x: 171, y: 188 }
-  source = Grid.filled_by(200, 200, at => if at == rare { 2 } else { 10 + at.x / 4 })
-  var rng = random.new(each(1..=5))
-  filled = fill_from(target, source, differ, () => rng.next(), 1, fits: counts_across)
-  expect filled.origin(Point { x: 1, y: 0 }) == rare and filled.bad_joins == []
-}
-
-test "so is the one way to count across a long gap" {
-  target = grid_of(30, [0] + List.filled(28, placeholder) + [29])
-  source = Grid.filled_by(30, 1, at => at.x * 7 % 30)
-  var rng = random.new(each(1..=10))
-  expect fill_from(target, source, differ, () => rng.next(), 1, fits: counts_across).bad_joins == []
+  expect_sound_fill(filled, target, source, 2)
 }
 
 // With a window of 1, any of the four values could be copied.
@@ -211,14 +188,6 @@ fn count_draw(edit draws: Int) -> u64 {
 
 test "mending gives up even if the numbers aren't random, and later with more passes" {
   expect 0 < draws_to_mend(0) < draws_to_mend(2) < draws_to_mend(6)
-}
-
-test "a tile that would fit isn't used if it's in no source window" {
-  target = grid_of(3, [1, placeholder, 3, 0, 0, 0])
-  source = grid_of(5, [7, 7, placeholder, 2, placeholder, 7, 7, 7, 7, 7])
-  var rng = random.new(each(1..=10))
-  filled = fill_from(target, source, gap, () => rng.next(), 2, fits: counts_across)
-  expect filled.grid.cells()[1] == 7
 }
 
 // All that a rule allows of the values from 0 to 7 and the placeholder.

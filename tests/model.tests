@@ -1,6 +1,6 @@
 // Small generated grids, and the rules of NOTES.md as slow code that only reads a grid's cells and
 // marks.
-import patchmatch { Distance, Filled, Grid, Point, Rect }
+import patchmatch { Field, Filled, Grid, Point, Problem, Rect }
 import /fixtures/distances { gap, placeholder }
 
 pub type Length = Int where 1 <= it <= 9
@@ -21,6 +21,13 @@ pub fn drawn(sketch: Sketch) -> Grid<Int> {
 
   grid.erase_where((_, value) => value == placeholder)
   for blot in sketch.forbidden { grid.forbid(blot.rect()) }
+  grid
+}
+
+// A grid of some width, with a hole wherever a cell is `placeholder`.
+pub fn grid_of(width: Int, cells: [Int]) -> Grid<Int> {
+  var grid = Grid.new(width, cells.size / width, cells)
+  grid.erase_where((_, value) => value == placeholder)
   grid
 }
 
@@ -58,7 +65,39 @@ pub fn cost_of(
   total
 }
 
-pub fn expect_sound(filled: Filled<Int>, target: Grid<Int>, source: Grid<Int>, window: Size) {
+// Why a search can't be done, or none if it can.
+pub fn search_problem(target: Grid<Int>, source: Grid<Int>, window: Size, shift: Int) -> Problem? {
+  windows = windows_of(target, window)
+  sources = windows_of(source, window).filter(corner => is_clear(source, corner, window))
+  if windows.is_empty() { return :window_too_large }
+  if sources.is_empty() { return :no_source }
+  lonely = try windows.first_where(corner => not sources.any(from => is_apart(corner, from, shift)))
+  :no_source_elsewhere(lonely)
+}
+
+pub fn expect_sound_search(field: Field, target: Grid<Int>, source: Grid<Int>, shift: Int) {
+  windows = windows_of(target, field.window)
+  expect field.area().points() == windows
+  var total = 0.0
+  for corner in windows {
+    found = field.get(corner) else panic("a window has no match")
+    expect is_clear(source, found.source, field.window) and is_apart(corner, found.source, shift)
+    expect found.cost == cost_of(target, corner, source, found.source, field.window)
+    total += found.cost
+  }
+
+  expect field.total_cost() == total
+}
+
+// Why a fill can't be done, or none if it can.
+pub fn fill_problem(target: Grid<Int>, source: Grid<Int>, window: Size) -> Problem? {
+  if target.area().points().all(cell => target.mark_at(cell) != :hole) { return none }
+  if windows_of(target, window).is_empty() { return :window_too_large }
+  if windows_of(source, window).any(corner => is_clear(source, corner, window)) { return none }
+  :no_source
+}
+
+pub fn expect_sound_fill(filled: Filled<Int>, target: Grid<Int>, source: Grid<Int>, window: Size) {
   expect filled.grid.area() == target.area()
   for cell in target.area().points() {
     if target.mark_at(cell) != :hole {

@@ -1,9 +1,34 @@
 // That a tile which fits is found, if some window's match could lead to it.
 import patchmatch { Distance, Grid, JoinDirection, Point, Rect, fill_from }
 import random
-import ./model { Window, cells_of, is_clear, windows_of }
+import ./model { Window, cells_of, grid_of, is_clear, windows_of }
+import /fixtures/distances { differ, gap, placeholder }
 import /fixtures/maps { static_at }
-import /fixtures/rules { counts_up }
+import /fixtures/rules { counts_across, counts_up }
+
+test "the one tile that fits is found, though it's rare" {
+  target = grid_of(3, [1, placeholder, 3])
+  rare = Point { x: 171, y: 188 }
+  source = Grid.filled_by(200, 200, at => if at == rare { 2 } else { 10 + at.x / 4 })
+  var rng = random.new(each(1..=5))
+  filled = fill_from(target, source, differ, () => rng.next(), 1, fits: counts_across)
+  expect filled.origin(Point { x: 1, y: 0 }) == rare and filled.bad_joins == []
+}
+
+test "so is the one way to count across a long gap" {
+  target = grid_of(30, [0] + List.filled(28, placeholder) + [29])
+  source = Grid.filled_by(30, 1, at => at.x * 7 % 30)
+  var rng = random.new(each(1..=10))
+  expect fill_from(target, source, differ, () => rng.next(), 1, fits: counts_across).bad_joins == []
+}
+
+test "a tile that would fit isn't used if it's in no source window" {
+  target = grid_of(3, [1, placeholder, 3, 0, 0, 0])
+  source = grid_of(5, [7, 7, placeholder, 2, placeholder, 7, 7, 7, 7, 7])
+  var rng = random.new(each(1..=10))
+  filled = fill_from(target, source, gap, () => rng.next(), 2, fits: counts_across)
+  expect filled.grid.cells()[1] == 7
+}
 
 const wall = 1000
 const door = 1001

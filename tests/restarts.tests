@@ -1,8 +1,103 @@
 // Searches that start from an earlier field.
 import patchmatch { Distance, Field, Grid, Match, Point, Rect, fill, match_between, match_within }
 import random
-import /fixtures/distances { differ, squared_gap }
+import ./model {
+  Sketch, Window, cost_of, drawn, expect_sound_search, is_apart, is_clear, search_problem,
+  windows_of,
+}
+import /fixtures/distances { differ, gap, squared_gap }
 import /fixtures/maps { height_at }
+
+type Maker = search | fill
+
+// How an earlier field came about. Its grid, window and distance aren't those of the new search.
+data Earlier { maker: Maker, sketch: Sketch, window: Window }
+
+fn always_half(_: Int, _: Int) -> Distance { 0.5 }
+
+// It's none if the earlier call was refused.
+fn Earlier.field(self, edit rng: random.Rng) -> Field? {
+  grid = drawn(@sketch)
+  {
+    match @maker {
+      :search => match_between(grid, grid, always_half, () => rng.next(), @window, 0).field
+      :fill => fill(grid, always_half, () => rng.next(), @window, 1, 1).field
+    }
+  } catch _ {
+    none
+  }
+}
+
+fn expect_carried(field: Field, earlier: Field, source: Grid<Int>, shift: Int) {
+  for corner in field.area().points() {
+    was = earlier.get(corner) else continue
+    if is_clear(source, was.source, field.window) and is_apart(corner, was.source, shift) {
+      expect field.get(corner)?.source == was.source
+    }
+  }
+}
+
+test "within a grid, any earlier field gives sound matches, and its allowed sources are kept" (
+  history: Earlier,
+  sketch: Sketch,
+  window: Window,
+  min_shift: Window?,
+  seed: u8,
+) {
+  grid = drawn(sketch)
+  shift = Int(min_shift else window)
+  var rng = random.new(seed)
+  earlier = history.field(edit rng) else return
+  search = match_within(grid, gap, () => rng.next(), window, 0, min_shift, earlier) catch problem {
+    expect problem == search_problem(grid, grid, window, shift)
+    return
+  }
+
+  expect_sound_search(search.field, grid, grid, shift)
+  expect_carried(search.field, earlier, grid, shift)
+}
+
+test "between grids, any earlier field gives sound matches, and its allowed sources are kept" (
+  history: Earlier,
+  sketches: (Sketch, Sketch),
+  window: Window,
+  seed: u8,
+) {
+  (target, source) = (drawn(sketches.0), drawn(sketches.1))
+  var rng = random.new(seed)
+  earlier = history.field(edit rng) else return
+  search = match_between(target, source, gap, () => rng.next(), window, 0, earlier) catch problem {
+    expect problem == search_problem(target, source, window, 0)
+    return
+  }
+
+  expect_sound_search(search.field, target, source, 0)
+  expect_carried(search.field, earlier, source, 0)
+}
+
+test "in any later pass, a window gives up an allowed earlier source only for a cheaper one" (
+  history: Earlier,
+  sketches: (Sketch, Sketch),
+  window: Window,
+  seed: u8,
+) {
+  (target, source) = (drawn(sketches.0), drawn(sketches.1))
+  var rng = random.new(seed)
+  earlier = history.field(edit rng) else return
+  var search = match_between(target, source, gap, () => rng.next(), window, 1, earlier) catch _ {
+    return
+  }
+
+  for _ in 0..3 {
+    for corner in windows_of(target, window) {
+      (was, now) = (earlier.get(corner) else continue, try search.field.get(corner))
+      if now.source == was.source or not is_clear(source, was.source, window) { continue }
+      expect now.cost < cost_of(target, corner, source, was.source, window)
+    }
+
+    search.improve(() => rng.next())
+  }
+}
 
 fn matches_of(field: Field) -> List<Match> {
   field.area().points().filter_map(corner => field.get(corner))
