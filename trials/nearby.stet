@@ -2,19 +2,17 @@
 // hole.
 import patchmatch { Grid, Point, Rect, Side, fill }
 import random
+import ./seeds { check_seeds }
 import /fixtures/distances { differ }
 
 // Panics unless at least 18 of seeds 1 to 20 give back the map exactly.
 fn check(map: Grid<Int>, hole: Rect, window: Side = 7) {
-  var grid = copy map, mended = 0
+  var grid = copy map
   grid.erase(hole)
-  for seed in 1..=20 {
+  check_seeds("{hole} in {map.width()} by {map.height()}", 18, seed => {
     var rng = random.new(seed)
-    if fill(grid, differ, () => rng.next(), window).grid.cells() == map.cells() { mended += 1 }
-  }
-
-  Log.line("{mended} of 20 seeds mend {hole} in {map.width()} by {map.height()}")
-  if mended < 18 { panic("that trial fell short") }
+    fill(grid, differ, () => rng.next(), window).grid.cells() == map.cells()
+  })
 }
 
 fn map_of(width: Int, height: Int, is_line: fn(Point) -> Bool) -> Grid<Int> {

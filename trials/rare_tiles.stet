@@ -1,6 +1,7 @@
 // Fills holes that only one rare tile can close, wherever it lies and whatever it looks like.
 import patchmatch { Distance, Filled, Grid, Join, JoinDirection, JoinRule, Point, Rect, fill }
 import random
+import ./seeds { check_seeds }
 import /fixtures/distances { differ }
 import /fixtures/rules { corners_agree }
 
@@ -22,14 +23,10 @@ fn check(
   take fits: JoinRule<Int>,
   is_right: fn(Filled<Int>) -> Bool,
 ) {
-  var right = 0
-  for seed in 1..=20 {
+  check_seeds("doors in {grid.width()} by {grid.height()}", 18, seed => {
     var rng = random.new(seed)
-    if is_right(fill(grid, distance, () => rng.next(), fits: fits)) { right += 1 }
-  }
-
-  Log.line("{right} of 20 seeds are right in {grid.width()} by {grid.height()}")
-  if right < 18 { panic("that trial fell short") }
+    is_right(fill(grid, distance, () => rng.next(), fits: fits))
+  })
 }
 
 // A map with a doorway on each of some rows, and a lone frame to the left of its hole.
@@ -68,17 +65,14 @@ fn island_tile(at: Point) -> Int {
 }
 
 fn check_islands() {
-  var right = 0
-  for seed in 1..=20 {
+  check_seeds("islands", 18, seed => {
     islands = [Point { x: 19, y: 19 }, Point { x: 69, y: 59 + seed }]
     var grid = Grid.filled_by(96, 96, at => islands.sum(island => island_tile(at.minus(island))))
     grid.erase(Rect.sized(20, 20, 1, 1))
     var rng = random.new(seed)
     filled = fill(grid, all_alike, () => rng.next(), fits: corners_agree)
-    if filled.grid.get(Point { x: 20, y: 20 }) == 1 and filled.bad_joins.is_empty() { right += 1 }
-  }
-
-  if right < 18 { panic("too few islands were mended") }
+    filled.grid.get(Point { x: 20, y: 20 }) == 1 and filled.bad_joins.is_empty()
+  })
 }
 
 // Each even tile from `frame` up is a kind of frame, and the next tile is its door.
