@@ -1,9 +1,9 @@
 // Chooses a new origin for one of a bad join's cells, so that the two fit.
 import ./draft { Draft }
+import ./draws { below }
 import ./finder { Finder }
 import ./geometry { Point }
 import ./joins { Join, joins_of }
-import ./sources { below }
 import ./vote { Proposal, nearest_of, proposals_for }
 
 // How many source cells are tried for a cell each time, from anywhere and from the palette.

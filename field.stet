@@ -1,11 +1,12 @@
 // The field of matches, and the PatchMatch steps that make it better.
 import ./balance { Balance }
+import ./draws { pick_in }
 import ./geometry { Point, Rect, is_in_window, window_at }
 import ./grid { Side }
 import ./matcher { Distance, Matcher, Measure }
 import ./plane { Plane }
 import ./regions { Region, are_regions_of, regions_of }
-import ./sources { Sources, pick_in }
+import ./sources { Sources }
 
 // `source` is the top left corner of the source window. `cost` is the sum of the distances from the
 // window's cells, apart from its holes, to the source's.

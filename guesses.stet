@@ -2,10 +2,10 @@
 //
 // A pass only tries sources from anywhere and around the best so far, so in a large grid it would
 // seldom come upon the ground beside a hole, though that's the likeliest to match.
+import ./draws { pick_in }
 import ./geometry { Point, window_at }
 import ./job { Job }
 import ./matcher { Matcher }
-import ./sources { pick_in }
 
 // A job's windows share this many looks around them, on top of one each. A small hole needs them,
 // since it has few windows that could pass a lucky find on.

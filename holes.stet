@@ -2,7 +2,7 @@
 import ./geometry { Point, Rect, corners_over, is_in_window, window_at }
 import ./grid { Mark, Side }
 import ./plane { Plane }
-import ./sources { windows_where_all }
+import ./windows { windows_where_all }
 
 pub data Holes {
   // A rectangle that has every window that touches a hole.

@@ -7,12 +7,12 @@
 import ./canvas { Canvas }
 import ./cures { best_cure }
 import ./draft { Draft }
+import ./draws { below }
 import ./finder { Finder }
 import ./geometry { Point }
 import ./job { Job }
 import ./joins { Join, Judge, Rule, bad_joins_in, joins_around, joins_of }
 import ./settling { settle }
-import ./sources { below }
 
 // A hole's search may take a step for each of its joins, and these spare ones, which matter to a
 // small hole. Each of the fill's passes allows as many again.

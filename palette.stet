@@ -1,10 +1,10 @@
 // One source cell for each kind of tile. The tile that closes a gap is often a rare one, which
 // picking cells at random would miss.
+import ./draws { below }
 import ./geometry { Point, corners_over }
 import ./grid { Grid }
 import ./joins { Rule, joins_of }
 import ./matcher { Matcher }
-import ./sources { below }
 
 // A tile map takes one or two comparisons for each cell. Heights may all differ, so their list has
 // to be cut short, and they lose little by that.

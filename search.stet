@@ -1,10 +1,11 @@
 // A search for every window's match, on grids that stay as they are.
 import ./field { Direction, Field, has_true_cost }
 import ./geometry { Point, is_apart, is_in_window }
-import ./sources { is_clear, windows_where_all }
 import ./grid { Grid, Side }
 import ./matcher { Distance, Matcher }
 import ./problem { Problem }
+import ./sources { is_clear }
+import ./windows { windows_where_all }
 
 // It borrows its grids and keeps its distance, so nothing can change what a recorded cost means.
 pub type Search<T: Owned> {

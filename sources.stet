@@ -1,8 +1,10 @@
 // The windows of a grid that may be matched to: those whose cells are all known and not forbidden.
 // A window is named by its top left corner.
+import ./draws { below }
 import ./geometry { Point, Rect, comes_before, is_apart, is_in_window }
 import ./grid { Mark, Side }
 import ./plane { Plane }
+import ./windows { windows_where_all }
 
 // Sources that are side by side in one row. `rank` is how many sources come before them.
 type Run { start: Point, length: Side, rank: Size }
@@ -154,147 +156,4 @@ pub fn Sources.pick_away_from(self, point: Point, steps: Int, random: fn() -> u6
 
   // Drawing again might never end, and no source is further away than the outermost ones.
   try @outermost.first_where(source => source.steps_to(point) >= steps)
-}
-
-// Picks any point of a rectangle that isn't empty.
-pub fn pick_in(area: Rect, random: fn() -> u64) -> Point {
-  Point { x: area.left + below(area.width(), random), y: area.top + below(area.height(), random) }
-}
-
-// A number from 0 to `count - 1`. It's a remainder, so that a generator with under 64 bits will do.
-pub fn below(count: Int, random: fn() -> u64) -> Int {
-  require count >= 1
-  claim 0 <= result < count
-
-  Int(random() % u64(count))
-}
-
-// Says, for each window inside `area`, whether all of its marks pass a test. It looks at each mark
-// once, however large the window is.
-pub fn windows_where_all(
-  marks: Plane<Mark>,
-  area: Rect,
-  window: Side,
-  test: fn(Mark) -> Bool,
-) -> Plane<Bool> {
-  claim result.area == area.corners(window)
-  claim only_passing_windows(result, marks, window, test)
-  claim misses_no_window(result, marks, window, test, area.left, area.bottom)
-
-  var passes = Plane.filled(area.corners(window), false)
-
-  // For each column, the height of the stack of passing marks, a window wide, that ends there.
-  var heights = List.filled(area.width(), 0)
-  for y in area.top..area.bottom {
-    invariant every i, height in heights {
-      is_full_stack(marks, area, area.left + i + 1, y, window, height, test)
-    }
-
-    var width = 0
-    for x in area.left..area.right {
-      invariant misses_no_window(passes, marks, window, test, x, y)
-      invariant width >= 0
-        and (x - width == area.left
-          or (marks.area.has(Point { x: x - width - 1, y })
-            and not test(marks.at(Point { x: x - width - 1, y }))))
-      invariant every i, height in heights {
-        is_full_stack(
-          marks,
-          area,
-          area.left + i + 1,
-          if area.left + i < x { y + 1 } else { y },
-          window,
-          height,
-          test,
-        )
-      }
-
-      invariant only_passing_windows(passes, marks, window, test)
-      invariant all_pass(marks, x, y + 1, width, 1, test)
-      invariant every i, height in heights {
-        all_pass(
-          marks,
-          area.left + i + 1,
-          if area.left + i < x { y + 1 } else { y },
-          window,
-          height,
-          test,
-        )
-      }
-
-      width = if test(marks.at(Point { x, y })) { width + 1 } else { 0 }
-      height = if width >= window { heights[x - area.left] + 1 } else { 0 }
-      heights[x - area.left] = height
-      if height >= window {
-        passes.set(Point { x: x - window + 1, y: y - window + 1 }, true)
-      }
-    }
-  }
-
-  passes
-}
-
-spec fn only_passing_windows(
-  passes: Plane<Bool>,
-  marks: Plane<Mark>,
-  window: Int,
-  test: fn(Mark) -> Bool,
-) -> Bool {
-  every corner: Point {
-    if passes.area.has(corner) and passes.at(corner) {
-      all_pass(marks, corner.x + window, corner.y + window, window, window, test)
-    }
-  }
-}
-
-// Whether every passing window whose last cell comes before (x, y) has been found.
-spec fn misses_no_window(
-  passes: Plane<Bool>,
-  marks: Plane<Mark>,
-  window: Int,
-  test: fn(Mark) -> Bool,
-  x: Int,
-  y: Int,
-) -> Bool {
-  every corner: Point {
-    if passes.area.has(corner)
-        and comes_before(corner, x - window + 1, y - window + 1)
-        and not passes.at(corner) {
-      not all_pass(marks, corner.x + window, corner.y + window, window, window, test)
-    }
-  }
-}
-
-// Whether a stack is as high as it can be inside the area.
-spec fn is_full_stack(
-  marks: Plane<Mark>,
-  area: Rect,
-  right: Int,
-  bottom: Int,
-  width: Int,
-  height: Int,
-  test: fn(Mark) -> Bool,
-) -> Bool {
-  height >= 0
-    and (right - width < area.left
-      or bottom - height == area.top
-      or (bottom - height > area.top
-        and not all_pass(marks, right, bottom - height, width, 1, test)))
-}
-
-// Whether the rectangle of this size that ends just before `right` and `bottom` has only marks that
-// pass.
-spec fn all_pass(
-  marks: Plane<Mark>,
-  right: Int,
-  bottom: Int,
-  width: Int,
-  height: Int,
-  test: fn(Mark) -> Bool,
-) -> Bool {
-  every cell: Point {
-    if right - width <= cell.x < right and bottom - height <= cell.y < bottom {
-      marks.area.has(cell) and test(marks.at(cell))
-    }
-  }
 }
