@@ -99,9 +99,9 @@ pub fn Canvas.take_better<T: Owned + Copy>(edit self, other: Canvas<T>, job: Job
   proved require @is_finished(job) and other.is_finished(job)
   claim @is_finished(job)
 
-  for group in job.holes.groups() {
-    if not other.field.is_better_than(@field, group) { continue }
-    for corner in group { @field.put(corner, other.field.match_of(corner)) }
+  for corners in job.holes.windows_by_hole() {
+    if not other.field.is_better_than(@field, corners) { continue }
+    for corner in corners { @field.put(corner, other.field.match_of(corner)) }
   }
 
   @repaint(job)

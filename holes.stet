@@ -1,10 +1,13 @@
 // Where a grid's holes are, and the order in which to close them.
+//
+// Holes that are less than a window apart count as one. Each such group is a separate hole.
 import ./geometry { Point, Rect, corners_over, is_in_window, window_at }
 import ./grid { Mark, Side }
 import ./plane { Plane }
 import ./windows { windows_where_all }
 
 pub data Holes {
+  window: Side,
   // A rectangle that has every window that touches a hole.
   area: Rect,
   // The holes, and the corners of the windows that touch one, each a row at a time.
@@ -16,6 +19,7 @@ pub data Holes {
 
 // Returns none if there are no holes. The window has to fit in the grid.
 pub fn Holes.of(marks: Plane<Mark>, window: Side) -> Holes? {
+  claim if result is some(holes) { holes.window == window }
   claim if result is some(holes) { are_holes_of(holes.cells, marks) }
   claim if result is some(holes) { are_windows_of(holes.windows, marks, window) }
   claim if result is some(holes) { are_among(holes.layers, holes.windows) }
@@ -32,7 +36,8 @@ pub fn Holes.of(marks: Plane<Mark>, window: Side) -> Holes? {
   area = bounds.grown(window).overlap(marks.area)
   is_whole = windows_where_all(marks, area, window, mark => mark != :hole)
   windows = is_whole.area.points_where(corner => not is_whole.at(corner))
-  Holes { area, cells, windows, layers: layers_of(windows, window, depths_of(marks, area, cells)) }
+  layers = layers_of(windows, window, depths_of(marks, area, cells))
+  Holes { window, area, cells, windows, layers }
 }
 
 pub spec fn are_holes_of(cells: [Point], marks: Plane<Mark>) -> Bool {
@@ -76,32 +81,32 @@ fn layers_of(windows: [Point], window: Side, depths: Plane<Int>) -> List<List<Po
 }
 
 // The windows of each separate hole, which are joined by steps of one cell. No hole's cell is under
-// windows of two groups, so how one group is matched makes no difference to another's costs.
-pub fn Holes.groups(self) -> List<List<Point>> {
-  var is_left = Plane.filled(@area, false), groups = List<List<Point>>()
+// windows of two lists, so how one list is matched makes no difference to another's costs.
+pub fn Holes.windows_by_hole(self) -> List<List<Point>> {
+  var is_left = Plane.filled(@area, false), by_hole = List<List<Point>>()
   for corner in @windows { is_left.set(corner, true) }
   for corner in @windows {
-    if is_left.at(corner) { groups.push(take_joined(corner, edit is_left)) }
+    if is_left.at(corner) { by_hole.push(take_joined(corner, edit is_left)) }
   }
 
-  groups
+  by_hole
 }
 
-// The cells of each separate hole. No window and no join has cells of two of them.
-pub fn Holes.separate(self, window: Side) -> List<List<Point>> {
-  groups = @groups()
-  var group_at = Plane.filled(@area.corners(window), 0)
-  for index, group in groups {
-    for corner in group { group_at.set(corner, index) }
+// The cells of the same separate holes. No window and no join has cells of two of them.
+pub fn Holes.cells_by_hole(self) -> List<List<Point>> {
+  windows = @windows_by_hole()
+  var hole_at = Plane.filled(@area.corners(@window), 0)
+  for hole, corners in windows {
+    for corner in corners { hole_at.set(corner, hole) }
   }
 
-  var holes = groups.map(_ => List<Point>())
+  var by_hole = windows.map(_ => List<Point>())
   for cell in @cells {
-    covering = corners_over(cell, window).overlap(group_at.area)
-    holes[group_at.at(Point { x: covering.left, y: covering.top })].push(cell)
+    covering = corners_over(cell, @window).overlap(hole_at.area)
+    by_hole[hole_at.at(Point { x: covering.left, y: covering.top })].push(cell)
   }
 
-  holes
+  by_hole
 }
 
 fn take_joined(first: Point, edit is_left: Plane<Bool>) -> List<Point> {

@@ -57,19 +57,19 @@ test "each window that touches a hole is in the layer of its deepest cell" (
   }
 }
 
-fn group_sizes(rows: [Str], window: Side) -> List<Int> {
+fn window_counts(rows: [Str], window: Side) -> List<Int> {
   holes = Holes.of(marks_of(rows), window) else return []
-  holes.groups().map(group => group.size)
+  holes.windows_by_hole().map(corners => corners.size)
 }
 
 test "holes are separate if a window fits between them" {
-  expect group_sizes([".#..#.", "......"], 2) == [2, 2]
-  expect group_sizes([".#.#..", "......"], 2) == [4]
-  expect group_sizes(["#..", "...", "..#"], 2) == [2]
+  expect window_counts([".#..#.", "......"], 2) == [2, 2]
+  expect window_counts([".#.#..", "......"], 2) == [4]
+  expect window_counts(["#..", "...", "..#"], 2) == [2]
 }
 
-test "a hole is one group however it winds, and one inside it is another" {
-  expect group_sizes(["#.#.#", "#...#", "#####"], 1) == [9, 1]
+test "a hole counts as one however it winds, and one inside it is another" {
+  expect window_counts(["#.#.#", "#...#", "#####"], 1) == [9, 1]
 }
 
 test "each cell is in one separate hole, with all that are less than a window away" (
@@ -81,7 +81,7 @@ test "each cell is in one separate hole, with all that are less than a window aw
   })
 
   holes = Holes.of(marks, window) else return
-  separate = holes.separate(window)
+  separate = holes.cells_by_hole()
   expect separate.sum(hole => hole.size) == holes.cells.size
   expect holes.cells.all(cell => separate.any(hole => hole.has(cell)))
   for hole in separate {

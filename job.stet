@@ -17,6 +17,7 @@ pub type Job<T: Owned> {
   // Where the target's first cell lies in the grid that it was cut from.
   pub readonly start: Point,
 }
+  claim @holes.window == @matcher.sources.window
   claim are_holes_of(@holes.cells, @matcher.target.marks)
   claim are_windows_of(@holes.windows, @matcher.target.marks, @matcher.sources.window)
   claim are_among(@holes.layers, @holes.windows)

@@ -42,7 +42,7 @@ pub fn mend<T: Owned + Copy>(
 // Whether each separate hole has fewer bad joins than it had, or else the same origins.
 fn harms_no_hole<T: Owned>(now: Canvas<T>, was: Canvas<T>, job: Job<T>, rule: Rule<T>) -> Bool {
   target = job.matcher.target
-  job.holes.separate(was.field.window).all(hole => {
+  job.holes.cells_by_hole().all(hole => {
     joins = joins_around(hole, target)
     hole.all(cell => now.origins.at(cell) == was.origins.at(cell))
       or joins.count(join => join.is_bad(now.grid, target, rule))
@@ -57,7 +57,7 @@ fn mended_draft<T: Owned + Copy>(
   random: fn() -> u64,
 ) -> Draft<T> {
   var draft = Draft.new(canvas, job, rule), finder = Finder.new(job.matcher, rule, random)
-  for hole in job.holes.separate(canvas.field.window) {
+  for hole in job.holes.cells_by_hole() {
     mend_hole(edit draft, hole, edit finder, random)
     changed = hole.filter(cell => draft.origin_of(cell) != canvas.origins.at(cell))
     settle(edit draft, changed, random)
