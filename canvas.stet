@@ -1,10 +1,11 @@
 // A grid whose holes are being filled, and the matches that they're filled from.
-import ./field { Direction, Field, has_true_cost, same_costs }
+import ./field { Field, has_true_cost, same_costs }
 import ./geometry { Point, window_at }
 import ./grid { Grid }
 import ./guesses { guess, looks_in }
 import ./job { Job }
 import ./matcher { Measure }
+import ./passes { Direction, make_pass }
 import ./plane { Plane }
 import ./scales { suggested_source }
 import ./vote { proposals_for, vote }
@@ -45,7 +46,7 @@ pub fn Canvas.grown<T: Owned + Copy>(job: Job<T>, random: fn() -> u64) -> Canvas
     }
 
     for pass in 0..factor * job.effort.passes {
-      canvas.field.pass(layer, Direction.of_pass(pass), matcher, random)
+      make_pass(edit canvas.field, layer, Direction.of_pass(pass), matcher, random)
     }
 
     for corner in layer {
@@ -89,7 +90,8 @@ pub fn Canvas.refine<T: Owned + Copy>(edit self, job: Job<T>, random: fn() -> u6
   claim @is_finished(job)
 
   for round in 0..job.effort.rounds {
-    @field.pass(job.holes.windows, Direction.of_pass(round), job.matcher.with_target(@grid), random)
+    matcher = job.matcher.with_target(@grid)
+    make_pass(edit @field, job.holes.windows, Direction.of_pass(round), matcher, random)
     @repaint(job)
   }
 }

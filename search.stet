@@ -1,8 +1,9 @@
 // A search for every window's match, on grids that stay as they are.
-import ./field { Direction, Field, has_true_cost }
+import ./field { Field, has_true_cost }
 import ./geometry { Point, is_apart, is_in_window }
 import ./grid { Grid, Side }
 import ./matcher { Distance, Matcher }
+import ./passes { Direction, is_step_from, make_pass }
 import ./problem { Problem }
 import ./sources { is_clear }
 import ./windows { windows_where_all }
@@ -80,7 +81,7 @@ internal fn Search.start(
 // Makes more passes. In each, every window tries its neighbors' offsets and then some random ones.
 pub fn Search.improve(edit self, random: fn() -> u64, passes: Size = 1) {
   claim identical(@matcher, old @matcher) and identical(@earlier, old @earlier)
-  claim @field.is_step_from(old @field, @matcher)
+  claim is_step_from(@field, old @field, @matcher)
   claim passes > 0 or identical(@field, old @field)
 
   // No match gets worse, going by the cells themselves and not by the recorded costs.
@@ -92,7 +93,7 @@ pub fn Search.improve(edit self, random: fn() -> u64, passes: Size = 1) {
   }
 
   for _ in 0..passes {
-    @field.pass(@corners, Direction.of_pass(@passes_made), @matcher, random, @earlier)
+    make_pass(edit @field, @corners, Direction.of_pass(@passes_made), @matcher, random, @earlier)
     @passes_made += 1
   }
 }

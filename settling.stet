@@ -3,9 +3,10 @@
 // Like refining, it takes turns at matching windows and choosing cells, but it takes back any step
 // that leaves more bad joins.
 import ./draft { Draft }
-import ./field { Direction, Match }
+import ./field { Match }
 import ./geometry { Point }
 import ./joins { joins_of }
+import ./passes { Direction, best_candidate }
 import ./vote { nearest_of, proposals_for }
 
 pub fn settle<T: Owned + Copy>(edit draft: Draft<T>, mended: [Point], random: fn() -> u64) {
@@ -31,7 +32,7 @@ fn improve_match<T: Owned + Copy>(
   matcher = draft.job.matcher.with_target(draft.canvas.grid)
   source = draft.canvas.field.match_of(corner).source
   current = Match { source, cost: matcher.cost(corner, source) }
-  found = draft.canvas.field.improved(corner, current, direction, matcher, random)
+  found = best_candidate(draft.canvas.field, corner, current, direction, matcher, random)
   if found.source == source { return }
   _ = draft.rematch(corner, found)
   if draft.extra_bad <= 0 { draft.keep() } else { draft.undo() }
