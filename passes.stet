@@ -3,6 +3,7 @@ import ./draws { pick_in }
 import ./field { Field, Match, has_true_cost }
 import ./geometry { Point, window_at }
 import ./matcher { Matcher }
+import ./ties { Rival }
 
 // The order in which a pass visits its windows. A good match can cross the whole grid in one pass,
 // but only in that direction, so passes take turns.
@@ -31,13 +32,14 @@ pub fn make_pass<T: Owned>(
 
     corner = corners[if direction == :forward { i } else { corners.size - 1 - i }]
     current = field.match_of(corner)
-    found = best_candidate(field, corner, current, direction, matcher, random)
-    is_held = earlier?.get(corner)?.source == current.source
-    if found.cost < current.cost or not is_held { field.put(corner, found) }
+    candidate = best_candidate(field, corner, current, direction, matcher, random)
+    if Rival.of_move(corner, current, earlier).beats(candidate.cost, current.cost) {
+      field.put(corner, candidate)
+    }
   }
 }
 
-// The match that a pass would give one window, in place of `current`.
+// The best match that one window finds in its turn, which may be `current` itself.
 pub fn best_candidate<T: Owned>(
   field: Field,
   corner: Point,
@@ -52,8 +54,7 @@ pub fn best_candidate<T: Owned>(
   best_of_random(corner, spread, matcher, random)
 }
 
-// Tries the offsets of the four neighbors' matches. The two that this pass has already visited win
-// a tie, so that flat or repeating ground moves as one region, and not as specks.
+// Tries the offsets of the four neighbors' matches, ending with the two that have been visited.
 fn best_of_neighbors<T: Owned>(
   field: Field,
   corner: Point,
@@ -68,7 +69,8 @@ fn best_of_neighbors<T: Owned>(
   for (x, y) in [(ahead, 0), (0, ahead), (-ahead, 0), (0, -ahead)] {
     step = Point { x, y }
     neighbor = field.get(corner.plus(step)) else continue
-    best = better(corner, best, neighbor.source.minus(step), matcher, wins_tie: x + y != ahead)
+    rival = if x + y == ahead { Rival.unvisited_neighbor } else { :visited_neighbor }
+    best = better(corner, best, neighbor.source.minus(step), rival, matcher)
   }
 
   best
@@ -86,30 +88,31 @@ fn best_of_random<T: Owned>(
 
   if current.cost == 0.0 { return current }
   area = matcher.sources.area()
-  var best = better(corner, current, matcher.sources.pick(random), matcher)
+  var best = better(corner, current, matcher.sources.pick(random), :random_try, matcher)
   var radius = max(area.width(), area.height()) / 2
   while radius >= 1 {
     near = window_at(best.source, 1).grown(radius).overlap(area)
-    best = better(corner, best, pick_in(near, random), matcher)
+    best = better(corner, best, pick_in(near, random), :random_try, matcher)
     radius /= 2
   }
 
   best
 }
 
-// Returns the match to `source` if that's allowed and better than `best`, and otherwise `best`.
-fn better<T: Owned>(
+// Returns the match to `source` if that's allowed and beats `best`, and otherwise `best`. It's
+// inline since most tries end at its first line, and calls cost a search up to 15% more work.
+inline fn better<T: Owned>(
   corner: Point,
   best: Match,
   source: Point,
+  rival: Rival,
   matcher: Matcher<T>,
-  wins_tie: Bool = false,
 ) -> Match {
   claim may_replace(corner, result, best, matcher)
 
   if source == best.source or not matcher.allows(corner, source) { return best }
   cost = matcher.cost_up_to(corner, source, best.cost)
-  if cost < best.cost or (wins_tie and cost == best.cost) { Match { source, cost } } else { best }
+  if rival.beats(cost, best.cost) { Match { source, cost } } else { best }
 }
 
 // The claims are written in terms of these definitions, which are never compiled.
