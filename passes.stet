@@ -13,8 +13,8 @@ pub fn Direction.of_pass(index: Int) -> Direction {
   if index % 2 == 0 { :forward } else { :backward }
 }
 
-// Makes one pass over some matched windows, which are listed a row at a time. A window that has the
-// same source as in `earlier` only gives it up for one that costs less.
+// Makes one pass over some matched windows, which are listed a row at a time. A window that's at
+// its source in the `earlier` field only gives that up for one that costs less.
 pub fn make_pass<T: Owned>(
   edit field: Field,
   corners: [Point],
@@ -24,7 +24,7 @@ pub fn make_pass<T: Owned>(
   earlier: read Field? = none,
 ) {
   claim is_step_from(field, old field, matcher)
-  claim if earlier is some(held) { holds_ties(field, old field, held) }
+  claim no_tie_dislodges(earlier, field, old field)
 
   for i in 0..corners.size {
     // Each step replaces one match by one that's no worse, and such steps add up to one.
@@ -134,10 +134,10 @@ pub spec fn is_step_from<T: Owned>(field: Field, before: Field, matcher: Matcher
   }
 }
 
-// Each window whose source in `before` was the one in `held` still has it, or one that costs less.
-spec fn holds_ties(field: Field, before: Field, held: Field) -> Bool {
+// Whether each window that was at its earlier source in `before` still is, or has a cheaper one.
+spec fn no_tie_dislodges(earlier: read Field?, field: Field, before: Field) -> Bool {
   every corner: Point {
-    if before.get(corner) is some(was) and held.get(corner)?.source == was.source {
+    if before.get(corner) is some(was) and earlier?.get(corner)?.source == was.source {
       field.get(corner) is some(now) and (now.source == was.source or now.cost < was.cost)
     }
   }

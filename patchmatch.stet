@@ -64,9 +64,8 @@ pub fn match_within<T: Owned>(
   }
 
   claim if succeeds { identical(result.distance(), old distance) }
-  claim if succeeds and start_from is some(earlier) {
-    result.is_started_from(earlier) and (passes > 0 or result.keeps_sources_of(earlier))
-  }
+  claim if succeeds { result.remembers(start_from) }
+  claim if succeeds and passes == 0 { result.is_at_earlier_sources() }
 
   var found = Search.start(grid, grid, distance, random, window, min_shift else window, start_from)
   found.improve(random, passes)
@@ -89,9 +88,8 @@ pub fn match_between<T: Owned>(
   claim succeeds == search.can_match(target, source, window, 0)
   claim if succeeds { result.is_search_of(target, source, window, 0) }
   claim if succeeds { identical(result.distance(), old distance) }
-  claim if succeeds and start_from is some(earlier) {
-    result.is_started_from(earlier) and (passes > 0 or result.keeps_sources_of(earlier))
-  }
+  claim if succeeds { result.remembers(start_from) }
+  claim if succeeds and passes == 0 { result.is_at_earlier_sources() }
 
   var found = Search.start(target, source, distance, random, window, 0, start_from)
   found.improve(random, passes)

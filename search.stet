@@ -12,7 +12,8 @@ import ./windows { windows_where_all }
 pub type Search<T: Owned> {
   matcher: Matcher<T>,
   corners: List<Point>,
-  // The field that it started from.
+  // The field that it started from. A window's "earlier source" is the one that its corner has
+  // there.
   earlier: Field?,
   pub readonly field: Field,
   pub readonly passes_made: Size = 0,
@@ -31,7 +32,7 @@ pub type Search<T: Owned> {
     }
   }
   // A window gives up its earlier source, if that's still allowed, only for one that costs less.
-  claim if @earlier is some(before) { keeps_or_beats(@field, before, @matcher) }
+  claim is_at_earlier_or_cheaper_sources(@field, @earlier, @matcher)
 
 // Gives each window of the target its source in `earlier` if that's allowed now, or else a guess.
 internal fn Search.start(
@@ -48,9 +49,7 @@ internal fn Search.start(
   claim succeeds == can_match(target, source, window, min_shift)
   claim if succeeds { result.is_search_of(target, source, window, min_shift) }
   claim if succeeds { identical(result.distance(), old distance) }
-  claim if succeeds and earlier is some(before) {
-    result.is_started_from(before) and result.keeps_sources_of(before)
-  }
+  claim if succeeds { result.remembers(earlier) and result.is_at_earlier_sources() }
 
   matcher = Matcher.new(target, source, distance, window, min_shift)
   area = target.area().corners(window)
@@ -147,32 +146,32 @@ internal spec fn Search.is_search_of(
     }
 }
 
-// Whether each window has the source that its corner had in `earlier`, wherever that's allowed now.
-internal spec fn Search.keeps_sources_of(self, earlier: Field) -> Bool {
-  keeps_sources(@field, earlier, @matcher)
+// Whether this is the search's earlier field, which the last of Search's claims then binds it to.
+internal spec fn Search.remembers(self, earlier: read Field?) -> Bool {
+  identical(@earlier, earlier)
 }
 
-spec fn keeps_sources<T: Owned>(field: Field, earlier: Field, matcher: Matcher<T>) -> Bool {
+// Whether each window is at its earlier source, wherever that's allowed now. That's how it starts.
+internal spec fn Search.is_at_earlier_sources(self) -> Bool {
   every corner: Point {
-    if field.get(corner) is some(now)
-        and earlier.get(corner) is some(was)
-        and matcher.is_allowed(corner, was.source) {
+    if @field.get(corner) is some(now)
+        and @earlier?.get(corner) is some(was)
+        and @matcher.is_allowed(corner, was.source) {
       now.source == was.source
     }
   }
 }
 
-// Whether this search is bound to `earlier`, by the last of Search's claims.
-internal spec fn Search.is_started_from(self, earlier: Field) -> Bool {
-  @earlier is some(kept) and identical(kept, earlier)
-}
-
-// Whether each window has its source in `earlier`, wherever that's allowed now, or else one that
-// costs less than that would now.
-spec fn keeps_or_beats<T: Owned>(field: Field, earlier: Field, matcher: Matcher<T>) -> Bool {
+// Whether each window is at its earlier source, wherever that's allowed now, or else at one that
+// costs less than that would now. That's what stays true through the passes.
+spec fn is_at_earlier_or_cheaper_sources<T: Owned>(
+  field: Field,
+  earlier: read Field?,
+  matcher: Matcher<T>,
+) -> Bool {
   every corner: Point {
     if field.get(corner) is some(now)
-        and earlier.get(corner) is some(was)
+        and earlier?.get(corner) is some(was)
         and matcher.is_allowed(corner, was.source) {
       now.source == was.source or now.cost < matcher.exact_cost(corner, was.source)
     }
