@@ -213,8 +213,8 @@ fn Canvas.update_costs<T: Owned + Copy>(edit self, job: Job<T>) {
   proof same_costs(@field, matcher.measure(), Measure { ..job.matcher.measure(), target: @grid })
 }
 
-// Every match is to a source, no window is blank, and every cell is either as it was given or a
-// recorded copy.
+// Every match is to a source, no window is marked as all holes, and every cell is either as it was
+// given or a recorded copy.
 spec fn Canvas.is_faithful(self, job: Job<T>) -> Bool {
   @field.uses_only(job.matcher.sources)
     and @field.is_within(job.holes.windows)

@@ -51,7 +51,7 @@ pub fn Field.offset(self, corner: Point) -> Point? { (try @get(corner)).source.m
 
 // Whether a window is all holes. It shows nothing, so its match says nothing of how the ground
 // moved.
-internal fn Field.is_blank(self, corner: Point) -> Bool {
+internal fn Field.is_all_holes(self, corner: Point) -> Bool {
   @all_holes is some(plane) and plane.area.has(corner) and plane.at(corner)
 }
 

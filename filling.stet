@@ -58,7 +58,7 @@ internal spec fn Filled.is_fill_of(self, target: Grid<T>, source: Grid<T>, windo
       match @field.get(corner) {
         some(found) => touches_hole(target.marks, corner, window)
           and is_clear(source.marks, found.source, window)
-          and not @field.is_blank(corner)
+          and not @field.is_all_holes(corner)
         none => not touches_hole(target.marks, corner, window)
       }
     }

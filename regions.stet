@@ -30,17 +30,17 @@ pub fn regions_of(field: Field) -> List<Region> {
       }
 
       invariant every at: Point {
-        if is_set(is_taken, at) { shows_ground(field, at) }
+        if is_set(is_taken, at) { needs_region(field, at) }
       }
 
       invariant every at: Point {
-        if comes_before(at, x, y) and shows_ground(field, at) { is_set(is_taken, at) }
+        if comes_before(at, x, y) and needs_region(field, at) { is_set(is_taken, at) }
       }
 
       corner = Point { x, y }
       if field.offset(corner) is some(offset)
           and not is_taken.at(corner)
-          and not field.is_blank(corner) {
+          and not field.is_all_holes(corner) {
         regions.push(flood(field, corner, offset, edit is_taken))
       }
     }
@@ -78,7 +78,7 @@ fn flood(field: Field, first: Point, offset: Point, edit is_taken: Plane<Bool>) 
       }
 
       next = windows[done].plus(Point { x, y })
-      if field.offset(next) != offset or is_taken.at(next) or field.is_blank(next) { continue }
+      if field.offset(next) != offset or is_taken.at(next) or field.is_all_holes(next) { continue }
       is_taken.set(next, true)
       windows.push(next)
       bounds = bounds.spanning(window_at(next, field.window))
@@ -92,15 +92,15 @@ fn flood(field: Field, first: Point, offset: Point, edit is_taken: Plane<Bool>) 
 
 // The claims are written in terms of these definitions, which are never compiled.
 
-// Whether these are regions, and they list each window that shows ground once, and no other.
+// Whether these are regions, and they list each window that needs one once, and no other.
 pub spec fn are_regions_of(regions: [Region], field: Field) -> Bool {
   (every region in regions { region.is_region_of(field) }) and every corner: Point {
-    times_in(regions, corner) == if shows_ground(field, corner) { 1 } else { 0 }
+    times_in(regions, corner) == if needs_region(field, corner) { 1 } else { 0 }
   }
 }
 
-spec fn shows_ground(field: Field, corner: Point) -> Bool {
-  field.get(corner) is not none and not field.is_blank(corner)
+spec fn needs_region(field: Field, corner: Point) -> Bool {
+  field.get(corner) is not none and not field.is_all_holes(corner)
 }
 
 spec fn times_in(regions: [Region], corner: Point) -> Int {
@@ -129,7 +129,7 @@ spec fn is_beside(a: Point, b: Point) -> Bool {
 
 spec fn moved_by(field: Field, corner: Point, offset: Point) -> Bool {
   field.get(corner) is some(found)
-    and not field.is_blank(corner)
+    and not field.is_all_holes(corner)
     and found.source.x - corner.x == offset.x
     and found.source.y - corner.y == offset.y
 }
@@ -172,7 +172,7 @@ spec fn splits_no_region(is_taken: Plane<Bool>, field: Field) -> Bool {
     every b: Point {
       if is_set(is_taken, a)
           and is_beside(a, b)
-          and not field.is_blank(b)
+          and not field.is_all_holes(b)
           and field.get(a) is some(ours)
           and field.get(b) is some(theirs)
           and ours.source.x - a.x == theirs.source.x - b.x

@@ -28,7 +28,7 @@ pub type Search<T: Owned> {
   // The windows that the regions leave out are just those that are all holes.
   claim every corner: Point {
     if @field.get(corner) is not none {
-      @field.is_blank(corner) == is_all_holes(@matcher.target, corner, @field.window)
+      @field.is_all_holes(corner) == is_all_holes(@matcher.target, corner, @field.window)
     }
   }
   // A window gives up its earlier source, if that's still allowed, only for one that costs less.
