@@ -10,7 +10,7 @@ import ./matcher { Distance, Measure }
 import ./mending { mend }
 import ./plane { Plane }
 import ./problem { Problem }
-import ./scales { block_distance, blocks_over, in_blocks }
+import ./scales { fill_at_all_scales }
 import ./sources { has_clear_window, is_clear }
 
 pub type Filled<T: Owned> {
@@ -110,7 +110,7 @@ fn Filled.of_job<T: Owned + Copy>(
   )
   claim result.field.has_costs_by(Measure { ..job.matcher.measure(), target: result.grid })
 
-  var canvas = best_canvas(job, coarse_field(job, random), random)
+  var canvas = fill_at_all_scales(job, random)
 
   // The rule plays no part until now, so a hole that needs no mending is filled as without it.
   bad_joins = mend(edit canvas, job, Rule { fits }, random)
@@ -132,58 +132,4 @@ fn Filled.unchanged<T: Owned + Copy>(grid: Grid<T>, window: Side) -> Filled<T> {
     bad_joins: [],
     origins: Plane.new(nowhere, []),
   }
-}
-
-// Growing from the rim carries thin lines and exact patterns across a hole, but it loses its way in
-// a deep one. Enlarging a coarse fill keeps the large shapes, but only moves by whole blocks.
-// Neither wins on every grid, so both are tried, and each hole keeps the one whose windows match
-// better.
-fn best_canvas<T: Owned + Copy>(job: Job<T>, coarse: Field?, random: fn() -> u64) -> Canvas<T> {
-  claim result.is_finished(job)
-
-  var grown = Canvas.grown(job, random)
-  grown.refine(job, random)
-  var enlarged = Canvas.enlarged(job, coarse else return grown, random)
-  enlarged.refine(job, random)
-  grown.take_better(enlarged, job)
-  grown
-}
-
-// The matches that fill the halved grids, or none if those would be no help.
-fn coarse_field<T: Owned + Copy>(job: Job<T>, random: fn() -> u64) -> Field? {
-  if job.is_deep() { field_in_blocks(job, 2, random) } else { none }
-}
-
-// The matches that fill the job's grids in blocks of `side` by `side` cells.
-fn field_in_blocks<T: Owned + Copy>(job: Job<T>, side: Side, random: fn() -> u64) -> Field? {
-  matcher = job.matcher
-  window = matcher.sources.window
-
-  // Only the target's blocks near the holes are needed. They start at an even place, which is also
-  // where a block of the next size starts.
-  near = blocks_over(job.holes.area, side)
-    .grown(window)
-    .overlap(blocks_over(matcher.target.area(), side))
-  (x, y) = (near.left / 2, near.top / 2)
-  start = Point { x: 2 * x, y: 2 * y }
-  target = in_blocks(matcher.target, side, Rect { ..near, left: start.x, top: start.y })
-  source = in_blocks(matcher.source, side, blocks_over(matcher.source.area(), side))
-  distance = block_distance<T>(_, _, side, matcher.distance)
-
-  // Blocks are slower to compare than cells. Fewer rounds make up for that, and lose little, since
-  // the seams are mended again at the next size.
-  effort = Effort { ..job.effort, rounds: job.effort.rounds.ceil_div(3) }
-
-  // Smaller grids may have no room for a window. The fill then goes on without them.
-  coarse = Job.new(target, source, distance, window, effort, start) catch _ { return none }
-
-  // allow(may-not-terminate): each call halves the grids, and a grid of one cell has one layer.
-  var coarser = if coarse.is_deep() { field_in_blocks(job, 2 * side, random) } else { none }
-
-  // The corners of `coarse` are counted from its first block, and those of a result from the
-  // grid's.
-  if edit coarser is some(field) { field.matches.shift(-x, -y) }
-  var found = best_canvas(coarse, coarser, random).field
-  found.matches.shift(start.x, start.y)
-  found
 }

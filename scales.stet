@@ -1,81 +1,69 @@
-// Moves between a grid and ones of a half, a quarter or less of its width and height, on which a
-// hole is less deep.
+// Fills a job's holes by way of smaller grids, on which they're less deep.
+import ./blocks { block_distance, blocks_over, in_blocks }
+import ./canvas { Canvas }
 import ./field { Field }
 import ./geometry { Point, Rect }
-import ./grid { Grid, Mark, Side }
-import ./matcher { Distance }
-import ./plane { Plane }
+import ./grid { Grid, Side }
+import ./job { Effort, Job }
 
-// A cell of a smaller grid, which stands for a square of the user's cells. Those can't be averaged,
-// and keeping just one would lose a thin line that misses it. So a block keeps its diagonal, which
-// crosses each of its rows and columns. That shows a line, and also just where it lies.
-//
-// A grid's diagonals are in one shared list, so that a block is cheap to make and to copy.
-pub type Block<T: Owned> { diagonals: Frozen<List<T>>, start: Size }
+pub fn fill_at_all_scales<T: Owned + Copy>(job: Job<T>, random: fn() -> u64) -> Canvas<T> {
+  claim result.is_finished(job)
 
-// The sum of the distances along the diagonals of two blocks of `side` by `side` cells.
-pub fn block_distance<T: Owned>(
-  ours: Block<T>,
-  theirs: Block<T>,
-  side: Side,
-  take distance: fn(T, T) -> Distance,
-) -> Distance {
-  our_cells = ours.diagonals[ours.start..ours.start + side]
-  their_cells = theirs.diagonals[theirs.start..theirs.start + side]
-  var total = 0.0
-  for i in 0..side { total += distance(our_cells[i], their_cells[i]) }
-  total
+  best_canvas(job, coarse_field(job, random), random)
 }
 
-// The blocks that cover a rectangle of a grid's cells.
-pub fn blocks_over(cells: Rect, side: Side) -> Rect {
-  Rect {
-    left: cells.left / side,
-    top: cells.top / side,
-    right: cells.right.ceil_div(side),
-    bottom: cells.bottom.ceil_div(side),
-  }
+// Growing from the rim carries thin lines and exact patterns across a hole, but it loses its way in
+// a deep one. Enlarging a coarse fill keeps the large shapes, but only moves by whole blocks.
+// Neither wins on every grid, so both are tried, and each hole keeps the one whose windows match
+// better.
+fn best_canvas<T: Owned + Copy>(job: Job<T>, coarse: Field?, random: fn() -> u64) -> Canvas<T> {
+  claim result.is_finished(job)
+
+  var grown = Canvas.grown(job, random)
+  grown.refine(job, random)
+  var enlarged = Canvas.enlarged(job, coarse else return grown, random)
+  enlarged.refine(job, random)
+  grown.take_better(enlarged, job)
+  grown
 }
 
-// A grid of some of another's blocks, the first of which is then at (0, 0). Where a block hangs
-// over the edge, its diagonal runs along the edge.
-pub fn in_blocks<T: Owned + Copy>(grid: Grid<T>, side: Side, blocks: Rect) -> Grid<Block<T>> {
-  marks = strictest_marks(grid.marks, side, blocks)
-  (width, height, given) = (grid.width(), grid.height(), grid.cells())
-  var cells = List<T>()
-  cells.reserve(marks.items.size * side)
-  blocks.each_point(block => {
-    for step in 0..side {
-      x = min(block.x * side + step, width - 1)
-      y = min(block.y * side + step, height - 1)
-      cells.push(given[y * width + x])
-    }
-  })
-
-  diagonals = Frozen.of(cells)
-  values = List.filled_by(marks.items.size, i => Block { diagonals, start: i * side })
-  Grid { values: Plane.new(marks.area, values), marks }
+// The matches that fill the halved grids, or none if those would be no help.
+fn coarse_field<T: Owned + Copy>(job: Job<T>, random: fn() -> u64) -> Field? {
+  if job.is_deep() { field_in_blocks(job, 2, random) } else { none }
 }
 
-// A block is a hole if any of its cells is, and otherwise forbidden if any is.
-fn strictest_marks(marks: Plane<Mark>, side: Side, blocks: Rect) -> Plane<Mark> {
-  var strictest = Plane.filled(Rect.sized(0, 0, blocks.width(), blocks.height()), Mark.known)
-  width = marks.area.width()
-  (left, right) = (blocks.left * side, min(blocks.right * side, width))
-  for y in blocks.top * side..min(blocks.bottom * side, marks.area.bottom) {
-    row = marks.items[y * width + left..y * width + right]
-    if row.count(mark => mark != :known) == 0 { continue }
-    var block = Point { x: 0, y: y / side - blocks.top }
-    for part in row.chunks(side) {
-      for mark in part {
-        if mark != :known and strictest.at(block) != :hole { strictest.set(block, mark) }
-      }
+// The matches that fill the job's grids in blocks of `side` by `side` cells.
+fn field_in_blocks<T: Owned + Copy>(job: Job<T>, side: Side, random: fn() -> u64) -> Field? {
+  matcher = job.matcher
+  window = matcher.sources.window
 
-      block.x += 1
-    }
-  }
+  // Only the target's blocks near the holes are needed. They start at an even place, which is also
+  // where a block of the next size starts.
+  near = blocks_over(job.holes.area, side)
+    .grown(window)
+    .overlap(blocks_over(matcher.target.area(), side))
+  (x, y) = (near.left / 2, near.top / 2)
+  start = Point { x: 2 * x, y: 2 * y }
+  target = in_blocks(matcher.target, side, Rect { ..near, left: start.x, top: start.y })
+  source = in_blocks(matcher.source, side, blocks_over(matcher.source.area(), side))
+  distance = block_distance<T>(_, _, side, matcher.distance)
 
-  strictest
+  // Blocks are slower to compare than cells. Fewer rounds make up for that, and lose little, since
+  // the seams are mended again at the next size.
+  effort = Effort { ..job.effort, rounds: job.effort.rounds.ceil_div(3) }
+
+  // Smaller grids may have no room for a window. The fill then goes on without them.
+  coarse = Job.new(target, source, distance, window, effort, start) catch _ { return none }
+
+  // allow(may-not-terminate): each call halves the grids, and a grid of one cell has one layer.
+  var coarser = if coarse.is_deep() { field_in_blocks(job, 2 * side, random) } else { none }
+
+  // The corners of `coarse` are counted from its first block, and those of a result from the
+  // grid's.
+  if edit coarser is some(field) { field.matches.shift(-x, -y) }
+  var found = best_canvas(coarse, coarser, random).field
+  found.matches.shift(start.x, start.y)
+  found
 }
 
 fn doubled(point: Point) -> Point { Point { x: 2 * point.x, y: 2 * point.y } }

@@ -1,45 +1,82 @@
+import random
 import ./field { Match }
-import /fixtures/distances { gap }
+import ./geometry { Rect, window_at }
+import /fixtures/distances { absolute_gap }
+import /fixtures/maps { tartan_at }
 
-test "a block keeps its diagonal and its strictest mark" {
-  var grid = Grid.filled_by(5, 3, at => 10 * at.y + at.x)
-  grid.forbid(Rect.sized(1, 1, 3, 1))
-  grid.erase(Rect.sized(3, 0, 1, 1))
-  grid.erase(Rect.sized(4, 2, 1, 1))
-  half = in_blocks(grid, 2, blocks_over(grid.area(), 2))
-  expect half.cells().map(block => copy block.diagonals[block.start..block.start + 2])
-    == [[0, 11], [2, 13], [4, 14], [20, 21], [22, 23], [24, 24]]
-  expect half.marks.items == [:forbidden, :hole, :known, :known, :known, :hole]
+// The fields of a job's two fills, and of the one that's kept.
+data Contest { grown: Field, enlarged: Field, kept: Field }
+
+fn contest_of(job: Job<Int>, seed: Int) -> Contest {
+  var rng = random.new(seed)
+  coarse = coarse_field(job, () => rng.next()) else panic("the hole is deep enough to halve")
+  var replay = copy rng
+  var grown = Canvas.grown(job, () => replay.next())
+  grown.refine(job, () => replay.next())
+  var enlarged = Canvas.enlarged(job, coarse, () => replay.next())
+  enlarged.refine(job, () => replay.next())
+  kept = best_canvas(job, coarse, () => rng.next())
+  Contest { grown: grown.field, enlarged: enlarged.field, kept: kept.field }
 }
 
-test "part of a grid has the blocks that lie there" {
-  var grid = Grid.filled_by(13, 9, at => 100 * at.y + at.x)
-  grid.erase(Rect.sized(3, 3, 1, 2))
-  grid.forbid(Rect.sized(11, 4, 1, 1))
-  part = in_blocks(grid, 4, blocks_over(Rect.sized(7, 5, 2, 1), 4))
-  expect part.cells().map(block => block.diagonals[block.start]) == [404, 408]
-  expect part.marks.items == [:known, :forbidden]
+// These slanting lines slip between the diagonals of the blocks, so they favor a grown fill. The
+// tartan's squares are larger than the window, so they favor an enlarged one.
+fn lines_at(at: Point) -> Int {
+  if (at.x + at.y) % 4 == 1 { 9 } else { 0 }
 }
 
-// A grid of 16 by 16, each of whose rows or columns has one value.
-fn striped(stripes: [u8], are_rows: Bool) -> Grid<Int> {
-  Grid.filled_by(16, 16, at => Int(stripes[if are_rows { at.y } else { at.x }]))
+// Checks which fill is kept, and returns how much worse the enlarged one was than the grown one.
+fn checked_margin(cell_at: fn(Point) -> Int, seed: Int) -> F64 {
+  var grid = Grid.filled_by(48, 48, cell_at)
+  grid.erase(Rect.sized(18, 18, 14, 14))
+  Contest { grown, enlarged, kept } =
+    contest_of(Job.new(grid, grid, absolute_gap, 4, Effort { passes: 3, rounds: 1 }), seed)
+  expect kept.total_cost() == min(grown.total_cost(), enlarged.total_cost())
+  enlarged.total_cost() - grown.total_cost()
 }
 
-test "at every size, the distance between blocks counts each of their rows or columns once" (
-  ours: [u8; 16],
-  theirs: [u8; 16],
-  are_rows: Bool,
-) {
-  (target, source) = (striped(ours, are_rows), striped(theirs, are_rows))
-  for side in [2, 4, 8] {
-    all = blocks_over(target.area(), side)
-    (our_blocks, their_blocks) = (in_blocks(target, side, all), in_blocks(source, side, all))
-    for at in our_blocks.area().points() {
-      first = side * if are_rows { at.y } else { at.x }
-      expect block_distance(our_blocks.values.at(at), their_blocks.cells()[0], side, gap)
-        == List.filled_by(side, i => gap(ours[first + i], theirs[i])).sum()
-    }
+test "a grown fill is kept when it matches better than an enlarged one" {
+  expect [0, 1, 2, 3].map(seed => checked_margin(lines_at, seed)).any(margin => margin > 0.0)
+}
+
+test "an enlarged fill is kept when it matches better than a grown one" {
+  expect [0, 1, 2, 3].map(seed => checked_margin(tartan_at, seed)).any(margin => margin < 0.0)
+}
+
+type Inset = Int where 0 <= it <= 4
+
+// A hole of 8 by 8, less an inset on each side, and the ground around it.
+data Plot { has_lines: Bool, left: Inset, top: Inset, right: Inset, bottom: Inset }
+
+// Plots lie in two rows of two. Their holes are at least a window of 3 apart.
+fn Plot.hole(self, index: Int) -> Rect {
+  (x, y) = (8 + 11 * (index % 2), 8 + 11 * (index / 2))
+  Rect { left: x + @left, top: y + @top, right: x + 8 - @right, bottom: y + 8 - @bottom }
+}
+
+// The first plot's hole has no insets, so that there's always one deep enough to halve.
+fn holes_of(plots: [Plot; 4]) -> List<Rect> {
+  List.filled_by(4, i => if i == 0 { Rect.sized(8, 8, 8, 8) } else { plots[i].hole(i) })
+}
+
+fn ground_at(plots: [Plot; 4], at: Point) -> Int {
+  if plots[at.x / 18 + 2 * (at.y / 18)].has_lines { lines_at(at) } else { tartan_at(at) }
+}
+
+fn matches_over(hole: Rect, field: Field) -> List<Match> {
+  field.area()
+    .points_where(corner => not window_at(corner, field.window).overlap(hole).points().is_empty())
+    .filter_map(corner => field.get(corner))
+}
+
+test "each separate hole keeps the better of its own two fills" (plots: [Plot; 4], seed: u8) {
+  var grid = Grid.filled_by(36, 36, at => ground_at(plots, at))
+  for hole in holes_of(plots) { grid.erase(hole) }
+  contest = contest_of(Job.new(grid, grid, absolute_gap, 3, Effort { passes: 1, rounds: 1 }), seed)
+  for hole in holes_of(plots) {
+    (grown, enlarged) = (matches_over(hole, contest.grown), matches_over(hole, contest.enlarged))
+    is_enlarged_better = enlarged.sum(found => found.cost) < grown.sum(found => found.cost)
+    expect matches_over(hole, contest.kept) == if is_enlarged_better { enlarged } else { grown }
   }
 }
 
