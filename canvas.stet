@@ -7,7 +7,6 @@ import ./job { Job }
 import ./matcher { Measure }
 import ./passes { Direction, make_pass }
 import ./plane { Plane }
-import ./scales { suggested_source }
 import ./vote { proposals_for, vote }
 
 // The rim gets this many times the looks and passes of another layer. It has no matched neighbors
@@ -28,7 +27,12 @@ fn Canvas.blank<T: Owned + Copy>(job: Job<T>) -> Canvas<T> {
 }
 
 // Fills the holes a layer at a time, so that each window is matched when most of it is known.
-pub fn Canvas.grown<T: Owned + Copy>(job: Job<T>, random: fn() -> u64) -> Canvas<T> {
+// `home_of` gives the place in the source grid that a window's first guesses should favor.
+pub fn Canvas.grown<T: Owned + Copy>(
+  job: Job<T>,
+  home_of: fn(Point) -> Point,
+  random: fn() -> u64,
+) -> Canvas<T> {
   claim result.is_finished(job)
 
   // The first layers are empty if so little is known that every window reaches far into a hole.
@@ -41,7 +45,7 @@ pub fn Canvas.grown<T: Owned + Copy>(job: Job<T>, random: fn() -> u64) -> Canvas
     factor = if depth == rim { rim_factor } else { 1 }
     looks = factor * looks_in(job)
     for corner in layer {
-      source = guess(corner, corner.plus(job.start), looks, matcher, random)
+      source = guess(corner, home_of(corner), looks, matcher, random)
       canvas.field.assign(corner, source, matcher)
     }
 
@@ -60,10 +64,11 @@ pub fn Canvas.grown<T: Owned + Copy>(job: Job<T>, random: fn() -> u64) -> Canvas
   canvas
 }
 
-// Fills the holes by the matches that filled the halved grids.
+// Fills the holes by the sources that a smaller fill suggests. A window gets a random one if its
+// suggestion isn't allowed.
 pub fn Canvas.enlarged<T: Owned + Copy>(
   job: Job<T>,
-  coarse: Field,
+  suggestion_for: fn(Point) -> Point?,
   random: fn() -> u64,
 ) -> Canvas<T> {
   claim result.is_finished(job)
@@ -71,7 +76,7 @@ pub fn Canvas.enlarged<T: Owned + Copy>(
   var canvas = Canvas.blank(job)
   sources = job.matcher.sources
   for corner in job.holes.windows {
-    source = match suggested_source(corner, coarse) {
+    source = match suggestion_for(corner) {
       some(suggested) if sources.has(suggested) => suggested
       else => sources.pick(random)
     }

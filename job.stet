@@ -1,5 +1,4 @@
 // All that stays the same while one grid's holes are filled.
-import ./geometry { Point }
 import ./grid { Grid, Side }
 import ./holes { Holes, are_among, are_holes_of, are_windows_of }
 import ./matcher { Distance, Matcher }
@@ -14,8 +13,6 @@ pub type Job<T: Owned> {
   pub readonly matcher: Matcher<T>,
   pub readonly holes: Holes,
   pub readonly effort: Effort,
-  // Where the target's first cell lies in the grid that it was cut from.
-  pub readonly start: Point,
 }
   claim @holes.window == @matcher.sources.window
   claim are_holes_of(@holes.cells, @matcher.target.marks)
@@ -29,7 +26,6 @@ pub fn Job.new(
   take distance: fn(T, T) -> Distance,
   window: Side,
   effort: Effort,
-  start: Point = Point { x: 0, y: 0 },
 ) -> Job<T> fails Problem {
   claim succeeds
     == (window <= target.width()
@@ -44,7 +40,7 @@ pub fn Job.new(
 
   matcher = Matcher.new(target, source, distance, window, 0)
   holes = Holes.of(target.marks, window) else panic("there's nothing to fill")
-  Job { matcher, holes, effort, start }
+  Job { matcher, holes, effort }
 }
 
 // Whether some hole is deep enough to be worth filling at half the size too.

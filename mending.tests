@@ -9,7 +9,7 @@ import /fixtures/rules { is_near }
 fn canvas_from(job: Job<Int>, left: Int, right: Int) -> Canvas<Int> {
   var rng = random.new(1)
   rule = Rule<Int> { fits: is_near }
-  var draft = Draft.new(Canvas.grown(job, () => rng.next()), job, rule)
+  var draft = Draft.new(Canvas.grown(job, corner => corner, () => rng.next()), job, rule)
   _ = draft.place(Point { x: 1, y: 0 }, Point { x: left, y: 0 })
   _ = draft.place(Point { x: 3, y: 0 }, Point { x: right, y: 0 })
   draft.canvas

@@ -23,9 +23,9 @@ pub fn Plane.filled_by(area: Rect, item_at: fn(Point) -> T) -> Plane<T> {
   Plane { area, items }
 }
 
-// Moves every item `x` further across and `y` further down.
-pub fn Plane.shift(edit self, x: Int, y: Int) {
-  @area = Rect.sized(@area.left + x, @area.top + y, @area.width(), @area.height())
+// Moves every item by an offset.
+pub fn Plane.shift(edit self, offset: Point) {
+  @area = Rect.sized(@area.left + offset.x, @area.top + offset.y, @area.width(), @area.height())
 }
 
 fn index_in(area: Rect, point: Point) -> Int {

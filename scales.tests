@@ -11,11 +11,12 @@ fn contest_of(job: Job<Int>, seed: Int) -> Contest {
   var rng = random.new(seed)
   coarse = coarse_field(job, () => rng.next()) else panic("the hole is deep enough to halve")
   var replay = copy rng
-  var grown = Canvas.grown(job, () => replay.next())
+  var grown = Canvas.grown(job, corner => corner, () => replay.next())
   grown.refine(job, () => replay.next())
-  var enlarged = Canvas.enlarged(job, coarse, () => replay.next())
+  var enlarged =
+    Canvas.enlarged(job, corner => suggested_source(corner, coarse), () => replay.next())
   enlarged.refine(job, () => replay.next())
-  kept = best_canvas(job, coarse, () => rng.next())
+  kept = best_canvas(job, uncut, coarse, () => rng.next())
   Contest { grown: grown.field, enlarged: enlarged.field, kept: kept.field }
 }
 
