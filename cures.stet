@@ -1,10 +1,11 @@
 // Chooses a new origin for one of a bad join's cells, so that the two fit.
+import ./choice { Choice, Stake }
 import ./draft { Draft }
 import ./draws { below }
 import ./finder { Finder }
 import ./geometry { Point }
 import ./joins { Join, joins_of }
-import ./vote { Proposal, nearest_of, proposals_for }
+import ./vote { nearest_of, proposals_for }
 
 // How many source cells are tried for a cell each time, from anywhere and from the palette.
 const random_origins = 16
@@ -40,33 +41,27 @@ fn cure_at<T: Owned + Copy>(
 ) -> Cure? {
   if not draft.was_hole(cell) { return none }
   proposals = proposals_for(cell, draft.canvas.field)
-  weighted = joins_of(cell).map(near => (near, 1 + (times_mended.get(near) else 0)))
-  candidates = proposals + other_candidates(draft, join, cell, edit finder, random)
-  var gentlest = List<Proposal>(), least = Int.max_value()
-  for candidate in candidates {
-    origin = candidate.origin
-    if not draft.would_fit(join, cell, origin) { continue }
-    broken =
-      weighted.sum(((near, weight)) => if draft.would_fit(near, cell, origin) { 0 } else { weight })
-    if broken > least or not draft.can_place(cell, origin) { continue }
-    if broken < least { gentlest.clear() }
-    least = broken
-    gentlest.push(candidate)
+  stakes =
+    joins_of(cell).map(near => Stake { join: near, weight: 1 + (times_mended.get(near) else 0) })
+  mended = stakes.sum(stake => if draft.is_bad(stake.join) { stake.weight } else { 0 })
+  var choice = Choice.new(cell, join, stakes, :keep_all)
+  for proposal in proposals { choice.offer(proposal.origin, draft) }
+  for origin in other_origins(draft, join, cell, edit finder, random) {
+    choice.offer(origin, draft)
   }
 
-  origin = try nearest_of(gentlest, proposals, draft.job.matcher)
-  mended = weighted.sum(((near, weight)) => if draft.is_bad(near) { weight } else { 0 })
-  Cure { cell, origin, harm: least - mended }
+  origin = try nearest_of(choice.best, proposals, draft.job.matcher)
+  Cure { cell, origin, harm: choice.broken - mended }
 }
 
-// Source cells that are worth trying, though no window may vote for them.
-fn other_candidates<T: Owned + Copy>(
+// Source cells that are worth trying, though no window may propose them.
+fn other_origins<T: Owned + Copy>(
   draft: Draft<T>,
   join: Join,
   cell: Point,
   edit finder: Finder,
   random: fn() -> u64,
-) -> List<Proposal> {
+) -> List<Point> {
   var origins = List<Point>()
 
   // What lies beside a neighbor's origin is likely to fit that neighbor.
@@ -85,5 +80,5 @@ fn other_candidates<T: Owned + Copy>(
   }
 
   if finder.find(draft, join, cell, random) is some(origin) { origins.push(origin) }
-  origins.map(origin => Proposal { origin, votes: 0 })
+  origins
 }

@@ -1,5 +1,6 @@
 // Looks through the whole source for a tile that the palette lacks. Cells needn't have `==`, so no
 // list of the source's different values can be known to be complete.
+import ./choice { Choice, Stake }
 import ./draft { Draft }
 import ./geometry { Point }
 import ./joins { Join, Rule, joins_of }
@@ -47,32 +48,22 @@ pub fn Finder.find<T: Owned + Copy>(
     neighbor is none and near != join and not draft.was_hole(near.neighbor_of(cell))
   })
 
-  var choice = Choice { need, others }
+  var choice = Choice.new(cell, join, others.map(near => Stake { join: near }), :keep_first)
   for origin in @palette {
     @tries_left -= 1
-    if choice.offer(origin, draft) { return origin }
+    choice.offer(origin, draft)
+    if choice.is_perfect() { return origin }
   }
 
-  in_palette = choice.best
+  in_palette: Point? = choice.best.first()
   walk_known_cells(draft.job.matcher.source, random, origin => {
     @tries_left -= 1
-    not choice.offer(origin, draft) and @tries_left > 0
+    choice.offer(origin, draft)
+    not choice.is_perfect() and @tries_left > 0
   })
 
-  if choice.best != in_palette and choice.best is some(origin) { @palette.push(origin) }
-  @answers[need] = choice.best
-  choice.best
-}
-
-// Of the origins so far that meet a need, the one that breaks the fewest of some other joins.
-type Choice { need: Need, others: List<Join>, best: Point? = none, broken: Int = Int.max_value() }
-
-// Returns whether this origin can't be bettered.
-fn Choice.offer<T: Owned + Copy>(edit self, origin: Point, draft: Draft<T>) -> Bool {
-  cell = @need.cell
-  if not draft.would_fit(@need.join, cell, origin) { return false }
-  broken = @others.count(join => not draft.would_fit(join, cell, origin))
-  if broken >= @broken or not draft.can_place(cell, origin) { return false }
-  (@best, @broken) = (origin, broken)
-  broken == 0
+  found: Point? = choice.best.first()
+  if found != in_palette and found is some(origin) { @palette.push(origin) }
+  @answers[need] = found
+  found
 }

@@ -2,6 +2,7 @@
 //
 // Like refining, it takes turns at matching windows and choosing cells, but it takes back any step
 // that leaves more bad joins.
+import ./choice { Choice, Stake }
 import ./draft { Draft }
 import ./field { Match }
 import ./geometry { Point }
@@ -41,14 +42,10 @@ fn improve_match<T: Owned + Copy>(
 // Votes again, among the proposals that leave the cell with the fewest bad joins.
 fn revote<T: Owned + Copy>(edit draft: Draft<T>, cell: Point) {
   proposals = proposals_for(cell, draft.canvas.field)
-  fewest = proposals.map(proposal => misfits(draft, cell, proposal.origin)).min()
-  fitting = proposals.filter(proposal => misfits(draft, cell, proposal.origin) == fewest)
-  origin = nearest_of(fitting, proposals, draft.job.matcher) else panic("no window covers a hole")
+  var choice = Choice.new(cell, none, joins_of(cell).map(join => Stake { join }), :keep_all)
+  for proposal in proposals { choice.offer(proposal.origin, draft) }
+  origin =
+    nearest_of(choice.best, proposals, draft.job.matcher) else panic("no window covers a hole")
   _ = draft.place(cell, origin)
   draft.keep()
-}
-
-// How many of a cell's joins would be bad if it were copied from an origin.
-fn misfits<T: Owned + Copy>(draft: Draft<T>, cell: Point, origin: Point) -> Int {
-  joins_of(cell).count(join => not draft.would_fit(join, cell, origin))
 }

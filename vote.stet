@@ -9,7 +9,9 @@ import ./geometry { Point }
 import ./matcher { Distance, Matcher }
 
 // A source cell, and how many windows propose it.
-pub data Proposal { origin: Point, votes: Int }
+pub data Proposal { origin: Point, votes: Votes }
+
+pub type Votes = Int where it >= 1
 
 // Returns the source cell to copy, or none if no matched window covers the cell.
 pub fn vote<T: Owned>(cell: Point, field: Field, matcher: Matcher<T>) -> Point? {
@@ -19,31 +21,30 @@ pub fn vote<T: Owned>(cell: Point, field: Field, matcher: Matcher<T>) -> Point? 
   }
 
   proposals = proposals_for(cell, field)
-  nearest_of(proposals, proposals, matcher)
+  if proposals is [only] { return only.origin }
+  nearest_of(proposals.map(proposal => proposal.origin), proposals, matcher)
 }
 
-// The origin of the candidate that's nearest to all the proposals, or none if there are no
+// The candidate origin that's nearest to all the proposals, or none if there are no
 // candidates. The earlier one wins a tie.
 pub fn nearest_of<T: Owned>(
-  candidates: [Proposal],
+  candidates: [Point],
   proposals: [Proposal],
   matcher: Matcher<T>,
 ) -> Point? {
-  claim if result is some(origin) {
-    any candidate in candidates { candidate.origin == origin }
-  }
+  claim if result is some(origin) { candidates.has(origin) }
 
-  var best = (try candidates.first()).origin
+  var best = try candidates.first()
   if candidates.size == 1 { return best }
 
   // Exact sums are slow, so they only settle what the rounded ones can't.
   var best_gaps = List<Distance>(), gaps = List<Distance>()
   var best_total = measure_gaps(best, proposals, matcher, F64.infinity(), edit best_gaps)
   for rival in candidates[1..] {
-    total = measure_gaps(rival.origin, proposals, matcher, best_total, edit gaps)
+    total = measure_gaps(rival, proposals, matcher, best_total, edit gaps)
     if is_clearly_lower(best_total, total) { continue }
     if is_clearly_lower(total, best_total) or is_nearer(gaps, best_gaps, proposals) {
-      best = rival.origin
+      best = rival
       best_total = total
       swap(edit gaps, edit best_gaps)
     }
