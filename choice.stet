@@ -36,5 +36,7 @@ pub inline fn Choice.offer<T: Owned + Copy>(edit self, origin: Point, draft: Dra
   @broken = broken
 }
 
+pub fn Choice.first(self) -> Point? { try @best.first() }
+
 // Whether no origin could do better.
 pub fn Choice.is_perfect(self) -> Bool { @broken == 0 }

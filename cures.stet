@@ -74,11 +74,7 @@ fn other_origins<T: Owned + Copy>(
 
   for _ in 0..random_origins { origins.push(draft.job.matcher.sources.pick_cell(random)) }
 
-  start = below(finder.palette.size, random)
-  for i in start..start + min(palette_origins, finder.palette.size) {
-    origins.push(finder.palette[i % finder.palette.size])
-  }
-
+  origins.append(finder.palette.sample(palette_origins, random))
   if finder.find(draft, join, cell, random) is some(origin) { origins.push(origin) }
   origins
 }

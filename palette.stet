@@ -1,10 +1,17 @@
-// One source cell for each kind of tile. The tile that closes a gap is often a rare one, which
-// picking cells at random would miss.
+// A list of source cells, with one for each kind of tile. The tile that closes a gap is often a
+// rare one, which picking cells at random would miss. In this order, it holds:
+// 1. One cell of each kind that the distance tells apart.
+// 2. The cells that none of those could stand in for, by the rule for joins.
+// 3. The cells that mending has since had to look for in the source.
+//
+// Each lies in some source window. The first two parts are cut short in a source with many kinds,
+// and cells needn't have `==`, so the palette is never known to be complete.
 import ./draws { below }
 import ./geometry { Point, corners_over }
 import ./grid { Grid }
 import ./joins { Rule, joins_of }
 import ./matcher { Matcher }
+import ./scan { walk_known_cells }
 
 // A tile map takes one or two comparisons for each cell. Heights may all differ, so their list has
 // to be cut short, and they lose little by that.
@@ -14,24 +21,30 @@ const spare_comparisons = 1_000_000
 // One of these calls the rule about four times, which would take too long on a huge grid.
 const max_comparisons_by_rule = 4_500_000
 
-// Cells needn't have `==`, so they're told apart by their distance, and then by the rule.
-pub fn palette_of<T: Owned>(
-  matcher: Matcher<T>,
-  rule: Rule<T>,
-  random: fn() -> u64,
-) -> List<Point> {
+pub type Palette { pub readonly cells: List<Point> }
+
+pub fn Palette.of<T: Owned>(matcher: Matcher<T>, rule: Rule<T>, random: fn() -> u64) -> Palette {
   source = matcher.source
   limit = comparisons_per_cell * source.cells().size + spare_comparisons
-  var palette = List<Point>()
-  add_unlike(edit palette, matcher, limit, random, (cell, listed) => {
+  var palette = Palette { cells: [] }
+  palette.add_unlike(matcher, limit, random, (cell, listed) => {
     matcher.distance(source.values.at(cell), source.values.at(listed)) == 0.0
   })
 
-  add_unlike(edit palette, matcher, min(limit, max_comparisons_by_rule), random, (cell, listed) => {
+  palette.add_unlike(matcher, min(limit, max_comparisons_by_rule), random, (cell, listed) => {
     can_replace(source.values.at(listed), cell, source, rule)
   })
 
   palette
+}
+
+// Adds a cell that one hole needed, since others are likely to need it too.
+pub fn Palette.add_found(edit self, cell: Point) { @cells.push(cell) }
+
+// Up to `count` of the cells, in order from a random one.
+pub fn Palette.sample(self, count: Size, random: fn() -> u64) -> List<Point> {
+  start = below(@cells.size, random)
+  List.filled_by(min(count, @cells.size), i => @cells[(start + i) % @cells.size])
 }
 
 // Whether a value would fit all the neighbors that a cell's own value fits.
@@ -43,8 +56,8 @@ fn can_replace<T: Owned>(value: T, cell: Point, grid: Grid<T>, rule: Rule<T>) ->
 }
 
 // Adds each cell of a source window that's like none in the palette, within `limit` comparisons.
-fn add_unlike<T: Owned>(
-  edit palette: List<Point>,
+fn Palette.add_unlike<T: Owned>(
+  edit self,
   matcher: Matcher<T>,
   limit: Int,
   random: fn() -> u64,
@@ -54,22 +67,22 @@ fn add_unlike<T: Owned>(
 
   // A cell is likeliest to be of the kind that followed the latest kind last time, and then of a
   // recent one. A kind is a place in the palette.
-  var recent = List.filled_by(palette.size, kind => kind), followers = copy recent
+  var recent = List.filled_by(@cells.size, kind => kind), followers = copy recent
   var latest: Int? = none, comparisons = 0
   walk_known_cells(matcher.source, random, cell => {
     comparisons += 1
-    if latest is some(before) and is_like(cell, palette[followers[before]]) {
+    if latest is some(before) and is_like(cell, @cells[followers[before]]) {
       latest = followers[before]
       return comparisons < limit
     }
 
-    found = recent.find_last_where(kind => is_like(cell, palette[kind]))
+    found = recent.find_last_where(kind => is_like(cell, @cells[kind]))
     comparisons += recent.size - (found else 0)
-    kind = if found is some(at) { recent.remove(at) } else { palette.size }
+    kind = if found is some(at) { recent.remove(at) } else { @cells.size }
     if found is none {
       is_copyable = corners_over(cell, sources.window).any_point(corner => sources.has(corner))
       if not is_copyable { return comparisons < limit }
-      palette.push(cell)
+      @cells.push(cell)
       followers.push(kind)
     }
 
@@ -78,17 +91,4 @@ fn add_unlike<T: Owned>(
     latest = kind
     comparisons < limit
   })
-}
-
-// Visits a grid's known cells for as long as `visit` returns true. It starts on a random row, so a
-// walk that's cut short favors no place.
-pub fn walk_known_cells<T: Owned>(grid: Grid<T>, random: fn() -> u64, visit: fn(Point) -> Bool) {
-  first = below(grid.height(), random)
-  for row in first..first + grid.height() {
-    y = row % grid.height()
-    for x in 0..grid.width() {
-      cell = Point { x, y }
-      if grid.marks.at(cell) == :known and not visit(cell) { return }
-    }
-  }
 }
