@@ -25,6 +25,7 @@ pub fn Choice.new(cell: Point, must_fit: Join?, take stakes: List<Stake>, ties: 
 }
 
 // An origin only counts if it makes `must_fit` fit, and some window could lead the cell to it.
+// It's inline since most offers end at its first line.
 pub inline fn Choice.offer<T: Owned + Copy>(edit self, origin: Point, draft: Draft<T>) {
   if @must_fit is some(join) and not draft.would_fit(join, @cell, origin) { return }
   broken =

@@ -7,11 +7,12 @@
 // Each lies in some source window. The first two parts are cut short in a source with many kinds,
 // and cells needn't have `==`, so the palette is never known to be complete.
 import ./draws { below }
-import ./geometry { Point, corners_over }
+import ./geometry { Point }
 import ./grid { Grid }
 import ./joins { Rule, joins_of }
+import ./kinds { Kinds }
 import ./matcher { Matcher }
-import ./scan { walk_known_cells }
+import ./scan { Budget, walk_known_cells }
 
 // A tile map takes one or two comparisons for each cell. Heights may all differ, so their list has
 // to be cut short, and they lose little by that.
@@ -47,8 +48,9 @@ pub fn Palette.sample(self, count: Size, random: fn() -> u64) -> List<Point> {
   List.filled_by(min(count, @cells.size), i => @cells[(start + i) % @cells.size])
 }
 
-// Whether a value would fit all the neighbors that a cell's own value fits.
-fn can_replace<T: Owned>(value: T, cell: Point, grid: Grid<T>, rule: Rule<T>) -> Bool {
+// Whether a value would fit all the neighbors that a cell's own value fits. It's inline since
+// it runs for each cell of a source.
+inline fn can_replace<T: Owned>(value: T, cell: Point, grid: Grid<T>, rule: Rule<T>) -> Bool {
   joins_of(cell).all(join => {
     rule.allows_at(cell, value, join, grid)
       or not rule.allows_at(cell, grid.values.at(cell), join, grid)
@@ -63,32 +65,15 @@ fn Palette.add_unlike<T: Owned>(
   random: fn() -> u64,
   is_like: fn(Point, Point) -> Bool,
 ) {
-  sources = matcher.sources
-
-  // A cell is likeliest to be of the kind that followed the latest kind last time, and then of a
-  // recent one. A kind is a place in the palette.
-  var recent = List.filled_by(@cells.size, kind => kind), followers = copy recent
-  var latest: Int? = none, comparisons = 0
+  // A kind's number is its place in the palette.
+  var kinds = Kinds.new(@cells.size), comparisons = Budget { left: limit }
   walk_known_cells(matcher.source, random, cell => {
-    comparisons += 1
-    if latest is some(before) and is_like(cell, @cells[followers[before]]) {
-      latest = followers[before]
-      return comparisons < limit
-    }
-
-    found = recent.find_last_where(kind => is_like(cell, @cells[kind]))
-    comparisons += recent.size - (found else 0)
-    kind = if found is some(at) { recent.remove(at) } else { @cells.size }
-    if found is none {
-      is_copyable = corners_over(cell, sources.window).any_point(corner => sources.has(corner))
-      if not is_copyable { return comparisons < limit }
+    is_listed = kinds.recognize(edit comparisons, kind => is_like(cell, @cells[kind]))
+    if not is_listed and matcher.sources.covers(cell) {
+      kinds.add()
       @cells.push(cell)
-      followers.push(kind)
     }
 
-    recent.push(kind)
-    if latest is some(before) { followers[before] = kind }
-    latest = kind
-    comparisons < limit
+    not comparisons.is_spent()
   })
 }

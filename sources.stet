@@ -1,7 +1,7 @@
 // The windows of a grid that may be matched to: those whose cells are all known and not forbidden.
 // A window is named by its top left corner.
 import ./draws { below }
-import ./geometry { Point, Rect, comes_before, is_apart, is_in_window }
+import ./geometry { Point, Rect, comes_before, corners_over, is_apart, is_in_window }
 import ./grid { Mark, Side }
 import ./plane { Plane }
 import ./windows { windows_where_all }
@@ -128,6 +128,11 @@ spec fn cover_sources(runs: [Run], is_source: Plane<Bool>, x: Int, y: Int) -> Bo
 pub fn Sources.area(self) -> Rect { @is_source.area }
 
 pub fn Sources.has(self, corner: Point) -> Bool { @area().has(corner) and @is_source.at(corner) }
+
+// Whether a cell lies in some source.
+pub fn Sources.covers(self, cell: Point) -> Bool {
+  corners_over(cell, @window).any_point(corner => @has(corner))
+}
 
 // Picks any source, each as likely as the next.
 pub fn Sources.pick(self, random: fn() -> u64) -> Point {
