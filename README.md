@@ -1,9 +1,21 @@
 # patchmatch
-A Stet package that finds a similar patch elsewhere for every small window of a grid, by PatchMatch,
-and uses those matches to fill holes. Cells can be of any type, such as heights, tiles or pixels.
-They're compared by your own distance and are only ever copied, never blended.
+This Stet package fills the holes in a grid with copies of the grid's own cells, so that each hole
+looks like its surroundings. The grid may be a height map, a tile map or a picture, since cells can be
+of any type. They're compared by your own distance function, and are only ever copied, never blended.
 
-Add it with `stet add DIR scope/patchmatch`, where DIR is this folder.
+It works by PatchMatch, a random search that finds a similar patch elsewhere for every small window
+of the grid. You can also ask for those matches themselves, for instance to find a cloned piece.
+
+## Fill a hole
+Make a project and add the package to it. DIR is the folder that this file is in.
+
+```sh
+stet new streets tool empty
+cd streets
+stet add DIR scope/patchmatch
+```
+
+Put this program in src/main.stet, and run it with `stet run`.
 
 ```stet
 import random
@@ -27,70 +39,95 @@ fn main() {
 }
 ```
 
-demo/main.stet mends a town, a height map and a coast, and finds a cloned piece. Build it with
-`stet build demo/main.stet -o tmp/demo`, and run `tmp/demo`.
+It prints:
+
+```text
+#..#..#..#..#..#
+#..#..#..#..#..#
+################
+#..#..#..#..#..#
+20 windows moved by Point { x: -3, y: 0 }
+```
+
+The program makes a grid, turns each `?` into a hole, and calls `fill`, which puts the missing streets
+back. It then matches every window of the result to another. The largest group of windows that moved
+together found its matches three cells to the left, which is how often the streets repeat.
+
+For a longer example, demo/main.stet mends a town, a height map and a coast, and finds a cloned
+piece. In this folder, build it with `stet build demo/main.stet -o tmp/demo`, and run `tmp/demo`.
 
 ## What you supply
-- **Grids.** `Grid.new(width, height, cells)` or `Grid.filled_by(width, height, point => cell)`.
-  `erase(rect)` and `erase_where(test)` make holes. `forbid(rect)` and `forbid_where(test)` mark
-  cells that stay as they are but mustn't be copied.
-- **A distance** from a cell to a source cell. It's a named function that returns a `Distance`, which
-  is an F64 of 0 or more. It may be infinite, and your function panics if it's negative or NaN. To
-  give it a setting, pass `my_distance(_, _, setting)`. For cells that mustn't stand in for each
-  other, a penalty such as 1e6 works better than infinity or 1e30. If a window has a cell that's
-  that far from every source, all its matches cost the same, and it may get any of them.
-- **Random numbers,** as a closure that returns a u64. The same numbers give the same answer. At
-  least the low 32 bits must vary. A place is picked by a remainder, so with only 15, as from some
-  versions of C's `rand`, the lower part of a large map is seldom tried.
+- **A grid.** Make one with `Grid.new(width, height, cells)`, which takes the cells a row at a time,
+  or with `Grid.filled_by(width, height, point => cell)`. Then `erase(rect)` and `erase_where(test)`
+  make holes, and `forbid(rect)` and `forbid_where(test)` mark cells that stay as they are but mustn't
+  be copied.
+- **A distance,** which says how unlike a cell is to a source cell. It's a named function that returns
+  a `Distance`, which is an F64 of 0 or more. It may be infinite, and your function panics if it's
+  negative or NaN. To give it a setting, pass `my_distance(_, _, setting)`.
+- **Random numbers,** as a closure that returns a u64 in which at least the low 32 bits vary. The same
+  numbers give the same answer.
 
 ## What you can ask for
-A window is a square that lies inside its grid, and is named by its top left corner. Choose `window`
-a little larger than the smallest pattern that matters. A window of 1 gives a fill nothing to go on.
+A *window* is a square that lies inside its grid, and is named by its top left corner. Its *source* is
+the window that it's matched to. The match's *cost* is the sum of the distances over the window's
+cells, apart from its holes. A *field* holds the matches of all the windows.
+
+Choose `window` a little larger than the smallest pattern that matters. A window of 1 is accepted,
+but it gives a fill nothing to compare, so the holes get arbitrary source cells.
 
 | Call | What it does |
 |-|-|
-| `match_within(grid, distance, random, window: 7, passes: 6, min_shift: none)` | Matches every window to another in the same grid, at least `min_shift` cells away across or down. By default the two don't overlap. |
-| `match_between(target, source, distance, random, window: 7, passes: 6)` | Matches every window to one in another grid. |
-| `match_within(…, start_from: field)`, `match_between(…, start_from: field)` | Starts from an earlier field's sources, in place of guesses. See below. |
-| `search.improve(random, passes: 1)` | Makes more passes of the Search that those return. |
 | `fill(grid, distance, random, window: 7, passes: 6, rounds: 8)` | Fills the holes from the rest of the grid. More `passes` search harder, and more `rounds` smooth the seams. |
 | `fill_from(target, source, …)` | Fills them from another grid. The target may be all holes. |
-| `fill(…, fits: rule)`, `fill_from(…, fits: rule)` | Keeps to a rule for joins, as far as it can. See below. |
-| `rule_from(sample)` | The rule that allows just the joins that a grid shows. |
-| `filled.bad_joins` | The joins that break the rule, each as its left or upper `cell` and its `direction`. |
-| `filled.grid`, `filled.origin(cell)` | The grid with no holes, and the source cell that a value was copied from. |
-| `search.field`, `filled.field` | The matches. A fill's field has only the windows that touched a hole. |
-| `field.get(corner)`, `field.offset(corner)`, `field.total_cost()` | A window's source and cost, how far it moved, and the sum of all costs. A cost is the sum of the distances over the window's cells, apart from its holes. |
-| `field.regions()` | The groups of neighboring windows that have one offset, largest first. In a search, a window that's all holes shows nothing, so it's in none. |
+| `filled.grid`, `filled.origin(cell)` | Give the grid with no holes, and the source cell that a value was copied from. |
+| `match_within(grid, distance, random, window: 7, passes: 6, min_shift: none)` | Matches every window to another in the same grid, at least `min_shift` cells away across or down. By default the two don't overlap. |
+| `match_between(target, source, distance, random, window: 7, passes: 6)` | Matches every window to one in another grid. |
+| `search.improve(random, passes: 1)` | Makes more passes of the Search that those two return. |
+| `search.field`, `filled.field` | Give the matches. A fill's field has only the windows that touched a hole. |
+| `field.get(corner)`, `field.offset(corner)`, `field.total_cost()` | Give a window's source and cost, how far it moved, and the sum of all costs. |
+| `field.regions()` | Lists the groups of neighboring windows that have one offset, largest first. In a search, a window that's all holes is in none. |
 
 Matching and filling fail with a `Problem` if the window doesn't fit, if no window is free of holes
 and forbidden cells, or if some window has no source far enough away.
 
-On one core, with the defaults and F32 cells, matching a million windows takes about 8 s. In a grid
-of 4000 by 3000, a hole of 50 by 50 takes 0.4 s to fill, and one of 500 by 500 takes 9 s. A fill's
-time goes by the number of windows that touch a hole, so scattered holes cost more than one of the
-same area.
+## Tiles that join up
+If only some tiles may be neighbors, give `fill` or `fill_from` a rule as `fits`. A *join* is two
+cells that are side by side (`:across`), or one above the other (`:down`). The rule gets the left or
+upper value first, and says whether the two fit. Like a distance, it's a named function. To give it a
+table, pass `is_listed(_, _, _, pairs)`, which costs only the time of your lookups.
 
-## Large grids
-A search gives every source the same chance, so a clone is often missed in a large, noisy grid. One
-of 30 by 30 was found for all of 10 seeds in noise of 134 by 134, and for 2 at 518 by 518.
+```stet
+fn is_gentle(first: Int, second: Int, _: JoinDirection) -> Bool { (first - second).abs() <= 700 }
 
-A fill also looks around each hole, so its chance of finding a match goes by how near that is, and
-not by the size of the grid. In an empty map of 4000 by 3000, a road of 200 cells came back for all of
-20 seeds, across holes of up to 10 by 10. A match that's the only one of its kind may still be missed:
+filled = fill(heights, height_distance, () => rng.next(), fits: is_gentle)
+for join in filled.bad_joins { Console.print("a cliff at {join.cell}, going {join.direction}") }
 
-| The only good match of a hole of one cell is | Found, of 20 seeds | Among hundreds of other holes |
-|-|-|-|
-| 20 cells away | 20 | About 5 |
-| 45 cells away | 18 | About 2 |
-| 100 cells away | 11 | About 1 |
+// Or show the rule. This one allows just the pairs that are already joined in the map.
+mended = fill(map, tile_distance, () => rng.next(), fits: rule_from(map))
+```
 
-Most of that looking is shared among all the windows that touch a hole, so one very large hole has
-the same effect as many small ones.
+A join is bad if the rule refuses it and at least one of its cells was filled. `bad_joins` lists
+them a row at a time, with across before down, and names each by its left or upper `cell`. **Look at
+that list,** since a fill succeeds even if it couldn't close a hole. `rule_from` is meant for tiles,
+and needs cells that can be a Map's keys, which floats can't.
+
+The holes are first filled as they would be without the rule. Then cells are changed, starting from
+the bad joins. Holes that are less than a window apart count as one *separate hole*, and each of those
+either ends with fewer bad joins, or keeps the values and origins that it had.
+
+If bad joins remain, try these:
+- Check that the tile you need can be copied. It has to lie in a whole window that has no hole and no
+  forbidden cell, at the place that the hole has in one of its own windows. So a hole on the bottom
+  row can't get a tile from the top six. Try a smaller `window`, forbid less, or use `fill_from` with
+  a richer source.
+- If the rule is from a sample, use a larger one. A pair that was only in the hole isn't allowed.
+- Erase a little more around them. The known cells on the rim may leave no way to close the hole.
+- Try another seed, or more `passes`, which also make the mending search longer.
+- Fill fewer holes at a time, if they need rare tiles from a large source.
 
 ## Searching again after a change
-Keep a search's field, change your grid, and pass the field as `start_from`. One pass is then often
-enough, and most matches stay where they were.
+Keep a search's field, change your grid, and pass the field to `match_within` or `match_between` as
+`start_from`. After a small change one pass is often enough, and most matches stay where they were.
 
 ```stet
 import random
@@ -113,6 +150,12 @@ fn main() {
 }
 ```
 
+It prints:
+
+```text
+31 of 3364 windows have another source
+```
+
 - Each window starts with the source that the window at the same corner had. With `passes: 0` you
   see just that start.
 - It gives that source up only for one that costs less, even in passes that you make later. So flat
@@ -122,85 +165,6 @@ fn main() {
 - The field may be any search's or any fill's, with other sizes of grid and window, and another
   distance. Only its sources are used, so the costs and regions are the new search's. It's left as
   it was, and is never a reason for a refusal. Fills don't take one.
-
-In ten height maps of 200 by 200 with 10 by 10 cells raised, one pass from the earlier field matched
-as well as a new search with six, and 4% of the windows got another source. A pass still visits
-every window, so it may also find a better match in ground that you didn't touch.
-
-## Tiles that join up
-A join is two cells that are side by side (`:across`), or one above the other (`:down`). A rule gets
-the left or upper value first, and says whether the two fit. Like a distance, it's a named function.
-To give it a table, pass `is_listed(_, _, _, pairs)`. That costs only the time of your lookups.
-
-```stet
-fn is_gentle(first: Int, second: Int, _: JoinDirection) -> Bool { (first - second).abs() <= 700 }
-
-filled = fill(heights, height_distance, () => rng.next(), fits: is_gentle)
-for join in filled.bad_joins { Console.print("a cliff at {join.cell}, going {join.direction}") }
-
-// Or show the rule. This one allows just the pairs that are already joined in the map.
-mended = fill(map, tile_distance, () => rng.next(), fits: rule_from(map))
-```
-
-A join is bad if the rule refuses it and at least one of its cells was filled. `bad_joins` lists
-them a row at a time, with across before down. **Look at that list,** since a fill succeeds even if
-it couldn't close a hole. `rule_from` needs cells that can be a Map's keys, so not floats.
-
-The holes are first filled as they would be without the rule. Then cells are changed, starting from
-the bad joins. A separate hole either ends with fewer bad joins, or keeps the values and origins that
-it had. Holes that are less than a window apart count as one.
-
-If bad joins remain:
-- Check that the tile you need can be copied. It has to lie in a whole window that has no hole and no
-  forbidden cell, at the place that the hole has in one of its own windows. So a hole on the bottom
-  row can't get a tile from the top six. Try a smaller `window`, forbid less, or use `fill_from` with
-  a richer source.
-- If the rule is from a sample, use a larger one. A pair that was only in the hole isn't allowed.
-- Erase a little more around them. The known cells on the rim may leave no way to close the hole.
-- Try another seed, or more `passes`, which also make the mending search longer.
-- Fill fewer holes at a time, if they need rare tiles from a large source. A tile is looked for in a
-  list of the source's kinds, and then in the source itself. That list can miss one, above all in
-  noisy ground. A fill may try as many cells as its source has, and 10 million more. That's 40 whole
-  searches at 500 by 500 but under two at 4000 by 3000, and joins that can't be mended use them up.
-
-These are the fills that had no bad join, on maps like those in trials/joins.stet. Cost and time are
-multiples of those without the rule, and the window is 7 unless it's said.
-
-| Maps | Side, and the hole's | No bad join | Cost | Time |
-|-|-|-|-|-|
-| Coasts, at each of windows 3, 5 and 7 | 48, 12 | 200 of 200 | 0.9 to 1.1 | 1.1 |
-| Coasts, by a rule from the erased map | 48, 12 | 197 of 200 | 1.1 | 1.1 |
-| Coasts | 96, 40 | 60 of 60 | 1.1 | 1.1 |
-| Heights | 48, 20 | 200 of 200 | 1.1 | 1.2 |
-| Four kinds of ground, with up to 256 tiles | 96, 24 | 60 of 60 | 1.2 | 1.3 |
-| The same, by a rule from the erased map | 96, 12 | 42 of 60 | 1.3 | 2.7 |
-| Pipes that may not end | 96, 40 | 20 of 20 | 2.2 | 1.4 |
-| The same at window 3 | 96, 40 | 20 of 20 | 9.1 | 3.5 |
-
-So large tile sets are harder to close. And a loose pipe has to be led to another, however far off
-that is, by a path that may not look like its surroundings.
-
-If any join is bad, looking through a source of 4000 by 3000 for tiles takes up to a second, or more
-with a slow rule. A rule that refuses everything took about 5 times as long as none at window 7. One
-that can't quite be met can take about 50 times as long, as `rule_from` does on a large hole in a
-height map. A smaller window makes the fill quicker, but hardly the mending.
-
-## Thin lines in deep holes
-A line along a row or a column is carried across a hole equally well on an odd one or an even one.
-It can still break if the hole is many windows deep and has little ground around it. These are the
-times that a road came back exactly, for 20 seeds, in a map of 200 by 140 with a hole of 80 by 80 at
-(60, 30):
-
-| The road | Exact fills |
-|-|-|
-| On row 30 or 31, at the hole's upper edge | 16 or 17 |
-| On any row from 32 to 87 | 20 |
-| On a row from 88 to 109, toward the hole's lower edge | 8 to 14 |
-| On column 88 or 89, with only 30 cells of it on each side of the hole | 2 or 3 |
-| At 45 degrees | 1 to 12 |
-
-A road at 45 degrees does better with more ground around the hole, but there it still matters which
-diagonal it lies on. In a map of 200 by 200 with a hole of 60 by 60, it was 17 to 20.
 
 ## What's proved
 These are about calls that don't panic or run forever. They hold for any distance, rule and random
@@ -240,15 +204,16 @@ panics unless:
 - Each separate hole has fewer bad joins than before the mending, or else the same origins.
 
 ## What's only tested
+The tests check the following things, and no proof does.
 - Which holes are separate and which joins each one has, and that the mending starts from the fill
   that you'd get without the rule.
 - Which pairs `rule_from` allows, and that a rule is never given what lay in a hole.
 - That bad joins get mended, and at what cost. test/joins.sh tries 20 maps for each of the first four
-  rows of that table. The other rows were measured once.
+  rows of the table of mended joins below. The other rows were measured once.
 - That a rare tile is found, by test/rare_tiles.sh, and that a table costs only its lookups, by
   test/tables.sh.
 - That a search from an earlier field guesses and makes its passes as a new one does, and that one
-  pass then gives good matches and moves few of them. test/restarts.sh tries those ten maps, and
+  pass then gives good matches and moves few of them. test/restarts.sh tries ten height maps, and
   allows 1.25 times the cost and a tenth of the windows.
 - That `Grid.filled_by` puts each value in the right cell, and which cells a `Rect` has. The claims
   about marks take `Rect.has` at its word.
@@ -259,8 +224,103 @@ panics unless:
 - Which of its windows' proposals a hole gets, and that each separate hole keeps the better of its
   two fills.
 - That the matches and fills are good. PatchMatch is a random search, and may miss the best match.
-  That includes all that's said above about thin lines. test/roads.sh tries roads on rows and columns
-  near the middle of that hole, and allows 3 misses in 20. test/nearby.sh tries matches near a hole
+  That includes all that's said below about thin lines. test/roads.sh tries roads on rows and columns
+  near the middle of a deep hole, and allows 3 misses in 20. test/nearby.sh tries matches near a hole
   in a large map, and allows 2.
+- That the two whole examples above print what's shown, by test/readme.sh.
 - That a call ends without a panic. Indexes and sums are checked at run time, and so are that a
   distance is 0 or more, and that a fill has matched a window before it relies on it.
+
+## Limits and measurements
+### Time
+On one core, with the defaults and F32 cells, matching a million windows takes about 8 s. In a grid
+of 4000 by 3000, a hole of 50 by 50 takes 0.4 s to fill, and one of 500 by 500 takes 9 s. A fill's
+time goes by the number of windows that touch a hole, so scattered holes cost more than one of the
+same area.
+
+If any join is bad, looking through a source of 4000 by 3000 for tiles takes up to a second, or more
+with a slow rule. A rule that refuses everything took about 5 times as long as none at window 7. One
+that can't quite be met can take about 50 times as long, as `rule_from` does on a large hole in a
+height map. A smaller window makes the fill quicker, but hardly the mending.
+
+### Distances and random numbers
+For cells that mustn't stand in for each other, a penalty such as 1e6 works better than infinity or
+1e30. If a window has a cell that's that far from every source, all its matches cost the same, and it
+may get any of them.
+
+A place is picked by a remainder. So if only 15 random bits vary, as with some versions of C's `rand`,
+the lower part of a large map is seldom tried.
+
+### Scattered holes
+Scattered holes leave few whole source windows. In a height map of 200 by 160 with the defaults, the
+fill's root mean square error was 13 with 5% of the cells missing, 26 with 10%, and 237 with 20%. The
+mean of a cell's four true neighbors was off by about 11.
+
+### Large grids
+A search gives every source the same chance, so a clone is often missed in a large, noisy grid. One
+of 30 by 30 was found for all of 10 seeds in noise of 134 by 134, and for 2 at 518 by 518.
+
+A fill also looks around each hole, so its chance of finding a match goes by how near that is, and
+not by the size of the grid. In an empty map of 4000 by 3000, a road of 200 cells came back for all of
+20 seeds, across holes of up to 10 by 10. A match that's the only one of its kind may still be missed:
+
+| The only good match of a hole of one cell is | Found, of 20 seeds | Among hundreds of other holes |
+|-|-|-|
+| 20 cells away | 20 | About 5 |
+| 45 cells away | 18 | About 2 |
+| 100 cells away | 11 | About 1 |
+
+Most of that looking is shared among all the windows that touch a hole, so one very large hole has
+the same effect as many small ones.
+
+### Thin lines in deep holes
+A line along a row or a column is carried across a hole equally well on an odd one or an even one.
+It can still break if the hole is many windows deep and has little ground around it. These are the
+times that a road came back exactly, for 20 seeds, in a map of 200 by 140 with a hole of 80 by 80 at
+(60, 30):
+
+| The road | Exact fills |
+|-|-|
+| On row 30 or 31, at the hole's upper edge | 16 or 17 |
+| On any row from 32 to 87 | 20 |
+| On a row from 88 to 109, toward the hole's lower edge | 8 to 14 |
+| On column 88 or 89, with only 30 cells of it on each side of the hole | 2 or 3 |
+| At 45 degrees | 1 to 12 |
+
+A road at 45 degrees does better with more ground around the hole, but there it still matters which
+diagonal it lies on. In a map of 200 by 200 with a hole of 60 by 60, it was 17 to 20.
+
+### One pass from an earlier field
+In ten height maps of 200 by 200 with 10 by 10 cells raised, one pass from the earlier field matched
+as well as a new search with six, and 4% of the windows got another source. A pass still visits
+every window, so it may also find a better match in ground that you didn't touch.
+
+One pass is too few to find a piece that was cloned since the earlier field. A clone of 30 by 30 in a
+map of 128 by 128 came out as one region in 2 of 10 maps with one pass, in 6 with two, and in all with
+six.
+
+### Mending joins
+These are the fills that had no bad join, on maps like those in trials/joins.stet. Cost and time are
+multiples of those without the rule, and the window is 7 unless it's said.
+
+| Maps | Side, and the hole's | No bad join | Cost | Time |
+|-|-|-|-|-|
+| Coasts, at each of windows 3, 5 and 7 | 48, 12 | 200 of 200 | 0.9 to 1.1 | 1.1 |
+| Coasts, by a rule from the erased map | 48, 12 | 197 of 200 | 1.1 | 1.1 |
+| Coasts | 96, 40 | 60 of 60 | 1.1 | 1.1 |
+| Heights | 48, 20 | 200 of 200 | 1.1 | 1.2 |
+| Four kinds of ground, with up to 256 tiles | 96, 24 | 60 of 60 | 1.2 | 1.3 |
+| The same, by a rule from the erased map | 96, 12 | 42 of 60 | 1.3 | 2.7 |
+| Pipes that may not end | 96, 40 | 20 of 20 | 2.2 | 1.4 |
+| The same at window 3 | 96, 40 | 20 of 20 | 9.1 | 3.5 |
+
+So large tile sets are harder to close. And a loose pipe has to be led to another, however far off
+that is, by a path that may not look like its surroundings.
+
+`rule_from` suits tiles, and not heights. For holes of 4 by 4 in 20 height maps of 48 by 48, it raised
+the fill's root mean square error from 144 to 898.
+
+A rare tile is looked for in a list of the source's kinds, and then in the source itself. That list
+can miss one, above all in noisy ground. A fill may try as many cells as its source has, and 10
+million more. That's 40 whole searches at 500 by 500 but under two at 4000 by 3000, and joins that
+can't be mended use them up.
